@@ -1,0 +1,41 @@
+// The places on the blades that she can grip, and the ways between them. The hub is too smooth.
+
+pub const blade_count = 3
+pub const rung_count = 7
+
+pub type Blade = Int where 0 <= it < blade_count
+
+// A blade's perches are numbered outward from the hub, like the rungs of a ladder.
+pub type Rung = Int where 0 <= it < rung_count
+
+pub data Perch { blade: Blade, rung: Rung }
+
+// How far it is from the hub, in meters.
+pub fn Perch.radius(self) -> F64 { 1.5 + 1.6 * F64(@rung) }
+
+// To change blades she has to go by way of their innermost perches.
+pub fn Perch.strides_to(self, goal: Perch) -> Int {
+  claim result >= 0 and (result == 0) == (self == goal)
+
+  if @blade == goal.blade { (@rung - goal.rung).abs() } else { @rung + 1 + goal.rung }
+}
+
+// Where one stride toward `goal` takes her.
+pub fn Perch.toward(self, goal: Perch) -> Perch {
+  claim if self == goal {
+    result == goal
+  } else {
+    @strides_to(result) == 1 and result.strides_to(goal) == @strides_to(goal) - 1
+  }
+
+  if @blade == goal.blade {
+    Perch { ..self, rung: @rung + (goal.rung - @rung).clamp(-1, 1) }
+  } else if @rung > 0 {
+    Perch { ..self, rung: @rung - 1 }
+  } else {
+    Perch { blade: goal.blade, rung: 0 }
+  }
+}
+
+expect Perch { blade: 0, rung: 2 }.strides_to(Perch { blade: 0, rung: 5 }) == 3
+expect Perch { blade: 0, rung: 2 }.strides_to(Perch { blade: 1, rung: 1 }) == 4
