@@ -10,6 +10,11 @@ pub type Rung = Int where 0 <= it < rung_count
 
 pub data Perch { blade: Blade, rung: Rung }
 
+pub const all_perches: List<Perch> = List.filled_by(blade_count * rung_count, i => Perch {
+  blade: i / rung_count,
+  rung: i % rung_count,
+})
+
 // How far it is from the hub, in meters.
 pub fn Perch.radius(self) -> F64 { 1.5 + 1.6 * F64(@rung) }
 

@@ -1,0 +1,53 @@
+import math { pi }
+import ./forecast { horizon_tenths }
+import ./rotor { Rotor }
+
+// The first blade points left, where her weight works against the wind.
+fn on_left_blade(rung: perch.Rung, wind: F64) -> Outlook {
+  Outlook { rotor: Rotor { angle: pi }, wind, standing_on: Perch { blade: 0, rung } }
+}
+
+fn picked(outlook: Outlook) -> Perch? { pick(outlook)?.perch }
+
+test "she stays where her weight balances the wind" {
+  expect pick(on_left_blade(3, 6.0))
+    == Prospect { perch: Perch { blade: 0, rung: 3 }, level_tenths: horizon_tenths }
+}
+
+test "she moves outward when the wind rises, and inward when it drops" {
+  // These winds give 39,000 and 11,700 N m, and her weight there gives 37,240 and 12,152.
+  expect picked(on_left_blade(3, 10.0)) == Perch { blade: 0, rung: 5 }
+  expect picked(on_left_blade(3, 3.0)) == Perch { blade: 0, rung: 1 }
+}
+
+test "she can clamber five strides, which may take her across the hub" {
+  reachable = prospects(on_left_blade(3, 6.0)).map(prospect => prospect.perch)
+  expect reachable.count(perch => perch.blade == 0) == 7
+  expect reachable.filter(perch => perch.blade == 1).map(perch => perch.rung) == [0, 1]
+}
+
+test "from the air, she can only reach the perches that are slow enough to catch" {
+  spinning = Outlook { rotor: Rotor { angle: 0.0, spin: -3.0 }, wind: 6.0, standing_on: none }
+  expect prospects(spinning).map(prospect => prospect.perch.rung) == [0, 1, 0, 1, 0, 1]
+  expect pick(Outlook { ..spinning, rotor: Rotor { angle: 0.0, spin: 9.0 } }) is none
+}
+
+test "a perch is forecast to stay level until it has turned through 32°" {
+  // At a steady 10° a second from 0.5°, the last level tenth is the 32nd.
+  rotor = Rotor { angle: (0.5).to_radians(), spin: (10.0).to_radians() }
+  here = Perch { blade: 0, rung: 0 }
+  outlook = Outlook { rotor, wind: 6.0, is_rotor_held: true, standing_on: here }
+  expect outlook.level_tenths(here) == 32
+
+  // Two strides take 1.2 seconds of that.
+  expect outlook.level_tenths(Perch { blade: 0, rung: 2 }) == 20
+
+  // The second blade is at 126.5° when she gets there, and she won't wait until it reaches 148°.
+  expect outlook.level_tenths(Perch { blade: 1, rung: 0 }) == 0
+}
+
+test "if her blade is held upright, or nearly, she crosses to one that's held level" {
+  rotor = Rotor { angle: pi / 3.0 }
+  outlook = Outlook { ..on_left_blade(2, 6.0), rotor, is_rotor_held: true }
+  expect picked(outlook) == Perch { blade: 1, rung: 0 }
+}
