@@ -6,7 +6,10 @@ pub const weight = Vector { y: mass * 9.8 }
 
 // The most that her wings can push, and the most that her legs can do to keep her upright.
 pub const most_thrust = mass * 34.0
-const most_balancing_force = mass * 13.0
+const most_balancing_force = mass * 20.0
+
+// She hauls herself upright no faster than this, in meters a second.
+const fastest_righting = 3.5
 
 // Her middle stays this far above the ground, in meters.
 pub const ground_clearance = 1.4
@@ -39,11 +42,17 @@ pub fn Motion.leg_force(self, stance: Stance) -> Vector {
   drift = @velocity - stance.foothold.velocity
 
   spring = mass * (70.0 * (stance.leg_length - leg.length()) - 6.0 * drift.along(outward))
-  upright =
-    stance.upright else return outward * spring - around * (0.4 * mass * drift.along(around))
-  lean = upright.along(around).atan2(upright.along(outward))
-  balancing = mass * (50.0 * lean - 7.0 * drift.along(around))
-  outward * spring + around * balancing.clamp(-most_balancing_force, most_balancing_force)
+  swing = drift.along(around)
+  turning = match stance.upright {
+    some(upright) => {
+      lean = upright.along(around).atan2(upright.along(outward))
+      9.0 * ((6.0 * lean).clamp(-fastest_righting, fastest_righting) - swing)
+    }
+    // Her claws scrape as she topples, and she only swings freely at the bottom.
+    none => -(3.0 - 2.6 * max(outward.y, 0.0)) * swing
+  }
+
+  outward * spring + around * (mass * turning).clamp(-most_balancing_force, most_balancing_force)
 }
 
 // The net force that steers her onto her circuit, and round it.

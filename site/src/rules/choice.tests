@@ -10,18 +10,18 @@ fn on_left_blade(rung: perch.Rung, wind: F64) -> Outlook {
 fn picked(outlook: Outlook) -> Perch? { pick(outlook)?.perch }
 
 test "she stays where her weight balances the wind" {
-  expect pick(on_left_blade(3, 6.0))
+  expect pick(on_left_blade(3, 8.0))
     == Prospect { perch: Perch { blade: 0, rung: 3 }, level_tenths: horizon_tenths }
 }
 
 test "she moves outward when the wind rises, and inward when it drops" {
-  // These winds give 39,000 and 11,700 N m, and her weight there gives 37,240 and 12,152.
-  expect picked(on_left_blade(3, 10.0)) == Perch { blade: 0, rung: 5 }
+  // These winds give 37,800 and 8,100 N m, and her weight there gives 38,024 and 11,368.
+  expect picked(on_left_blade(3, 14.0)) == Perch { blade: 0, rung: 5 }
   expect picked(on_left_blade(3, 3.0)) == Perch { blade: 0, rung: 1 }
 }
 
 test "she can clamber five strides, which may take her across the hub" {
-  reachable = prospects(on_left_blade(3, 6.0)).map(prospect => prospect.perch)
+  reachable = prospects(on_left_blade(3, 8.0)).map(prospect => prospect.perch)
   expect reachable.count(perch => perch.blade == 0) == 7
   expect reachable.filter(perch => perch.blade == 1).map(perch => perch.rung) == [0, 1]
 }
@@ -29,7 +29,7 @@ test "she can clamber five strides, which may take her across the hub" {
 test "from the air, she can only reach the perches that are slow enough to catch" {
   spinning = Outlook { rotor: Rotor { angle: 0.0, spin: -3.0 }, wind: 6.0, standing_on: none }
   expect prospects(spinning).map(prospect => prospect.perch.rung) == [0, 1, 0, 1, 0, 1]
-  expect pick(Outlook { ..spinning, rotor: Rotor { angle: 0.0, spin: 9.0 } }) is none
+  expect pick(Outlook { ..spinning, rotor: Rotor { angle: 0.0, spin: 11.0 } }) is none
 }
 
 test "a perch is forecast to stay level until it has turned through 32°" {
@@ -42,8 +42,11 @@ test "a perch is forecast to stay level until it has turned through 32°" {
   // Two strides take 1.2 seconds of that.
   expect outlook.level_tenths(Perch { blade: 0, rung: 2 }) == 20
 
-  // The second blade is at 126.5° when she gets there, and she won't wait until it reaches 148°.
-  expect outlook.level_tenths(Perch { blade: 1, rung: 0 }) == 0
+  // The second blade is at 126.5° when she gets there, and is level from 148° to 212°.
+  expect outlook.level_tenths(Perch { blade: 1, rung: 0 }) == 64
+
+  // The third is at 246.5°, and she won't wait until it reaches 328°.
+  expect outlook.level_tenths(Perch { blade: 2, rung: 0 }) == 0
 }
 
 test "if her blade is held upright, or nearly, she crosses to one that's held level" {

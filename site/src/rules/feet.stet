@@ -3,7 +3,7 @@ import ./perch { Perch }
 import ./vector { Vector }
 
 // The most that one foot can hold, in newtons.
-pub const grip_per_foot = 9000.0
+pub const grip_per_foot = 12000.0
 
 pub type Side = left | right
 

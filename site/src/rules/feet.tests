@@ -4,16 +4,16 @@ const inner = Perch { blade: 0, rung: 1 }
 const outer = Perch { blade: 0, rung: 2 }
 
 test "a foot holds exactly its grip, and no more" {
-  expect holding(inner, none, xy(5400.0, 7200.0)).left == inner
-  expect not holding(inner, none, xy(5400.0, 7201.0)).is_touching()
+  expect holding(inner, none, xy(7200.0, 9600.0)).left == inner
+  expect not holding(inner, none, xy(7200.0, 9601.0)).is_touching()
 }
 
 test "two feet hold twice as much, and share it" {
-  expect holding(inner, outer, xy(0.0, 18000.0)).loads() == [
-    Load { perch: inner, force: xy(0.0, 9000.0) },
-    Load { perch: outer, force: xy(0.0, 9000.0) },
+  expect holding(inner, outer, xy(0.0, 24000.0)).loads() == [
+    Load { perch: inner, force: xy(0.0, 12000.0) },
+    Load { perch: outer, force: xy(0.0, 12000.0) },
   ]
-  expect holding(inner, outer, xy(0.0, -18001.0)).loads().is_empty()
+  expect holding(inner, outer, xy(0.0, -24001.0)).loads().is_empty()
 }
 
 test "one foot carries the whole force" {

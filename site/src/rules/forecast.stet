@@ -17,7 +17,7 @@ const stride_tenths = 6
 const landing_tenths = 20
 
 // She'll wait this long on a perch for it to come level.
-const patience_tenths = 15
+const patience_tenths = 30
 
 pub const stride_seconds = F64(stride_tenths) * tick
 pub const landing_seconds = F64(landing_tenths) * tick

@@ -45,16 +45,20 @@ pub fn Activity.base(self) -> Perch? {
 pub fn from_standing(outlook: Outlook, here: Perch) -> Activity {
   claim if result.goal() is some(goal) { pick(outlook)?.perch == goal }
 
-  if worthwhile(outlook) is some(best) { return make_for(best.perch, here) }
-  if is_level(outlook.rotor, here) { :resting(here) } else { :hanging(here) }
+  match worthwhile(outlook) {
+    some(best) if best.perch == here => :resting(here)
+    some(best) => :clambering(Stride { from: here, to: here.toward(best.perch), goal: best.perch })
+    none if is_level(outlook.rotor, here) => :resting(here)
+    none => :hanging(here)
+  }
 }
 
-// Her next move, after hanging from `here` for `seconds`.
+// Her next move, after hanging from `here` for `seconds`. She needs both feet to haul herself up.
 pub fn from_hanging(outlook: Outlook, here: Perch, seconds: F64) -> Activity {
-  claim if result.goal() is some(goal) { pick(outlook)?.perch == goal }
+  claim result.goal() is none
 
   if seconds < shortest_hang_seconds { return :hanging(here) }
-  if worthwhile(outlook) is some(best) { return make_for(best.perch, here) }
+  if worthwhile(outlook) is not none { return :resting(here) }
   if seconds < longest_hang_seconds { :hanging(here) } else { :falling(:gave_up) }
 }
 
@@ -72,9 +76,4 @@ pub fn from_circling(outlook: Outlook, seconds: F64) -> Activity {
 fn worthwhile(outlook: Outlook) -> Prospect? {
   best = try pick(outlook)
   if best.level_tenths >= worthwhile_tenths { best } else { none }
-}
-
-fn make_for(goal: Perch, here: Perch) -> Activity {
-  if goal == here { return :resting(here) }
-  :clambering(Stride { from: here, to: here.toward(goal), goal })
 }

@@ -9,8 +9,8 @@ fn outlook_from(standing_on: Perch?, angle: F64, wind: F64, spin: F64 = 0.0) -> 
 }
 
 test "she rests on the best perch, and otherwise takes one stride toward it" {
-  expect from_standing(outlook_from(middle, pi, 6.0), middle) == :resting(middle)
-  expect from_standing(outlook_from(middle, pi, 10.0), middle) == :clambering(Stride {
+  expect from_standing(outlook_from(middle, pi, 8.0), middle) == :resting(middle)
+  expect from_standing(outlook_from(middle, pi, 14.0), middle) == :clambering(Stride {
     from: middle,
     to: Perch { blade: 0, rung: 4 },
     goal: Perch { blade: 0, rung: 5 },
@@ -25,7 +25,7 @@ test "at the bottom, with nothing level in reach, she hangs and in the end lets 
 }
 
 test "if her perch comes level while she hangs, she climbs back onto it" {
-  level = outlook_from(middle, pi, 6.0)
+  level = outlook_from(middle, pi, 8.0)
   expect from_hanging(level, middle, 1.0) == :hanging(middle)
   expect from_hanging(level, middle, 1.5) == :resting(middle)
 }

@@ -16,7 +16,7 @@ pub const all_perches: List<Perch> = List.filled_by(blade_count * rung_count, i 
 })
 
 // How far it is from the hub, in meters.
-pub fn Perch.radius(self) -> F64 { 1.5 + 1.6 * F64(@rung) }
+pub fn Perch.radius(self) -> F64 { 1.2 + 1.7 * F64(@rung) }
 
 // To change blades she has to go by way of their innermost perches.
 pub fn Perch.strides_to(self, goal: Perch) -> Int {

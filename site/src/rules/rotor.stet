@@ -2,11 +2,11 @@
 import math { pi, tau }
 import ./perch { Blade, blade_count }
 
-pub const inertia = 55000.0
+pub const inertia = 45000.0
 
-const torque_per_wind_speed = 3900.0
-const generator_drag = 11000.0
-const air_drag = 3500.0
+const torque_per_wind_speed = 2700.0
+const generator_drag = 14000.0
+const air_drag = 2500.0
 const bearing_friction = 5800.0
 
 // `angle` is where the first blade points, and `spin` is in radians a second.

@@ -19,17 +19,17 @@ fn after(start: Turbine, seconds: F64, wind: F64, loads: [Load] = []) -> Turbine
 }
 
 test "a free rotor settles at the speed where the wind's torque is all used up" {
-  // 3900 × 6 = 5800 + 11000 s + 3500 s², so s = 1.167, and the power is 11 s² kilowatts.
-  spinning = after(still, 40.0, 6.0).rotor
-  expect spinning.spin.is_near(1.167, 0.002)
-  expect spinning.kilowatts().is_near(14.98, 0.05)
+  // 2700 × 8 = 5800 + 14000 s + 2500 s², so s = 0.963, and the power is 14 s² kilowatts.
+  spinning = after(still, 40.0, 8.0).rotor
+  expect spinning.spin.is_near(0.963, 0.002)
+  expect spinning.kilowatts().is_near(12.98, 0.05)
 }
 
 test "a weight stalls the rotor, reverses it or is lifted, according to where it sits" {
-  // The wind gives 23,400 N m, and the weight gives 25,200 at rung 3.
-  expect after(still, 2.0, 6.0, loads: weight_at(3)).rotor == still.rotor
-  expect after(still, 2.0, 6.0, loads: weight_at(6)).rotor.spin < -0.3
-  expect after(still, 2.0, 6.0, loads: weight_at(0)).rotor.spin > 0.3
+  // The wind gives 21,600 N m, and the weight gives 25,200 at rung 3.
+  expect after(still, 2.0, 8.0, loads: weight_at(3)).rotor == still.rotor
+  expect after(still, 2.0, 8.0, loads: weight_at(6)).rotor.spin < -0.3
+  expect after(still, 2.0, 8.0, loads: weight_at(0)).rotor.spin > 0.3
 }
 
 test "a reversed rotor makes no power" {
@@ -37,7 +37,7 @@ test "a reversed rotor makes no power" {
 }
 
 test "a weight bends its own blade down, and the tower toward it" {
-  bent = after(still, 20.0, 6.0, loads: weight_at(3))
+  bent = after(still, 20.0, 8.0, loads: weight_at(3))
   expect bent.blade_point(0, blade_length).y > bent.hub().y + 0.2
   expect bent.blades[1].offset.abs() < 0.02
   expect bent.hub().x < -0.4

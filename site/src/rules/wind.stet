@@ -3,12 +3,12 @@ import math { pi }
 
 pub type WindSpeed = Int where 0 <= it <= 24
 
-pub const breeze: WindSpeed = 6
+pub const breeze: WindSpeed = 8
 
 const gust_seconds = 3.5
 
 // A gust that comes by itself adds this share to the wind, and comes this often.
-const natural_gust_share = 0.9
+const natural_gust_share = 0.7
 const natural_gust_period = 23.0
 
 // A gust that the visitor calls up adds this much, even to a dead calm.

@@ -32,5 +32,5 @@ test "the wind settles at its setting, gusts above it, and never blows backward"
   expect wind.steady.is_near(F64(setting), 0.01)
   later = speeds(edit wind, 23)
   expect later.all(speed => speed >= 0.9 * F64(setting))
-  expect later.any(speed => speed >= 1.8 * F64(setting))
+  expect later.any(speed => speed >= 1.6 * F64(setting))
 }

@@ -1,0 +1,37 @@
+// The wind, the turbine and the wyvern together.
+import math { pi }
+import ./perch { Perch }
+import ./rotor { Rotor }
+import ./turbine { Bend, Push, Turbine }
+import ./wind { Wind }
+import ./wyvern { Surroundings, Wyvern }
+
+// Every step is this many seconds, so that she does the same on any screen.
+pub const step_seconds = 1.0 / 120.0
+
+pub data World { wind: Wind, turbine: Turbine, wyvern: Wyvern }
+
+// She starts asleep where her weight holds the rotor still, on a blade that the first gust will
+// tip.
+pub fn World.new() -> World {
+  turbine = Turbine {
+    rotor: Rotor { angle: pi + 0.27 },
+    tower: Bend { offset: -0.4 },
+    blades: [Bend { offset: -0.2 }, Bend {}, Bend {}],
+  }
+
+  World { wind: Wind {}, turbine, wyvern: Wyvern.asleep_on(Perch { blade: 0, rung: 3 }, turbine) }
+}
+
+pub fn World.surroundings(self) -> Surroundings { Surroundings { turbine: @turbine, wind: @wind } }
+
+pub fn World.step(edit self) {
+  // While she isn't touching it, the turbine moves exactly as it would if she weren't there.
+  claim if not @wyvern.feet.is_touching() {
+    identical(@turbine, (old @turbine).advanced(@wind.speed(), [], Push {}, step_seconds))
+  }
+
+  @wind.advance(step_seconds)
+  @wyvern.advance(@surroundings(), step_seconds)
+  @turbine = @turbine.advanced(@wind.speed(), @wyvern.feet.loads(), Push {}, step_seconds)
+}

@@ -1,0 +1,88 @@
+import ./choice
+import ./feet
+import ./forecast
+import ./vector { xy }
+import ./wind { WindSpeed }
+
+// The world after each step of the next `seconds`.
+pub fn film(edit world: World, seconds: F64) -> List<World> {
+  var frames = List<World>()
+  for _ in 0..(seconds / step_seconds).round().to_int_clamped() {
+    world.step()
+    frames.push(world)
+  }
+
+  frames
+}
+
+fn in_wind(setting: WindSpeed) -> World {
+  var world = World()
+  world.wind.setting = setting
+  world
+}
+
+// She has just been thrown off a rotor that's spinning hard.
+fn thrown_off(setting: WindSpeed) -> World {
+  var world = in_wind(setting)
+  world.turbine.rotor.spin = 4.0
+  expect film(edit world, 0.5).any(frame => frame.wyvern.activity == :falling(:torn_off))
+  world
+}
+
+test "left alone she sleeps, and her weight stalls a rotor that the wind would turn" {
+  var world = World()
+  expect film(edit world, 10.0)
+    .all(frame => frame.wyvern.is_asleep() and frame.turbine.rotor.spin == 0.0)
+  expect world.wyvern.feet.force.y.is_near(3920.0, 50.0)
+}
+
+test "when the wind drops she reverses the rotor, clambers inward and sleeps again" {
+  var world = in_wind(0)
+  frames = film(edit world, 15.0)
+  expect frames.any(frame => frame.turbine.rotor.spin < -0.4)
+  expect frames.all(frame => frame.wyvern.feet.is_touching())
+  expect world.wyvern.is_asleep() and world.wyvern.feet.left?.rung == 0
+}
+
+test "a gale leaves her hanging by one foot, and then tears her off" {
+  var world = in_wind(20)
+  frames = film(edit world, 6.0)
+  hung = frames.find_where(frame => frame.wyvern.activity is :hanging(_)) else panic("never hung")
+  expect frames[hung].wyvern.feet.loads().size == 1
+  expect frames[hung..].any(frame => frame.wyvern.activity == :falling(:torn_off))
+}
+
+test "once she's off, she circles back and stalls the rotor again" {
+  var world = thrown_off(each(0, 4, 8, 10, 12))
+  frames = film(edit world, 60.0)
+  expect frames.any(frame => frame.wyvern.activity == :circling)
+  expect frames.any(frame => frame.wyvern.is_asleep() and frame.turbine.rotor.spin == 0.0)
+}
+
+test "her half-open wings pass a gust on to her perch" {
+  // The turbine is kept still here, so the whole of 0.6 × 12 m² × (20 m/s)² reaches her feet.
+  var wyvern = World().wyvern
+  gusty = Surroundings { turbine: World().turbine, wind: Wind { steady: 20.0 } }
+  for _ in 0..600 { wyvern.advance(gusty, step_seconds) }
+  expect wyvern.feet.force.distance_to(xy(2880.0, 3920.0)) < 1.0
+}
+
+test "a perch that she expects to stay level does, if no gust comes" {
+  var world = thrown_off(each(0, 3, 6, 8, 10))
+  var checked = 0
+  for _ in 0..40 {
+    // This holds the wind's clock short of its next gust.
+    world.wind.seconds = 0.0
+    _ = film(edit world, 1.0)
+    :resting(here) = world.wyvern.activity else continue
+    outlook = world.wyvern.outlook(world.surroundings())
+    if not forecast.is_level(outlook.rotor, here) { continue }
+    if outlook.level_tenths(here) < forecast.horizon_tenths { continue }
+
+    var future = copy world
+    expect film(edit future, 6.0).all(frame => forecast.is_level(frame.turbine.rotor, here))
+    checked += 1
+  }
+
+  expect checked > 10
+}

@@ -1,0 +1,215 @@
+// The wyvern as a whole: her mind decides where her feet go, and her feet carry her body.
+import ./body { Motion, Stance }
+import ./feet { Feet }
+import ./forecast { Outlook, is_level, landing_seconds, stride_seconds }
+import ./mind { Activity }
+import ./perch { Perch }
+import ./turbine { Turbine }
+import ./vector { Vector, heading, mix, xy }
+import ./wind { Wind }
+import ./wings
+
+// How far her middle is from her feet, in meters, before her legs give.
+const standing_leg_length = 1.9
+const sleeping_leg_length = 1.25
+const hanging_leg_length = 2.1
+
+// At the end of a landing, she can only grab a perch that's this close.
+const grabbing_range = 2.8
+
+// Her right foot lands this far through a stride, and then her left foot lifts.
+pub const right_foot_lands = 0.45
+pub const left_foot_lifts = 0.55
+
+const thinking_seconds = 0.25
+const falling_seconds = 0.7
+const longest_haul_seconds = 1.5
+const dozing_off_seconds = 3.0
+
+// A force on her feet that would wake her, in newtons.
+const waking_force = 7500.0
+
+// Everything that acts on her. `tail_pull` is none unless someone has hold of her tail.
+pub data Surroundings {
+  turbine: Turbine,
+  wind: Wind,
+  tail_pull: Vector? = none,
+  is_rotor_held: Bool = false,
+}
+
+pub data Wyvern {
+  body: Motion,
+  feet: Feet = Feet(),
+  activity: Activity = :circling,
+  // How long she's been at this activity.
+  seconds: F64 = 0.0,
+  until_next_thought: F64 = 0.0,
+  // This goes from 0 when she's wide awake to 1 when she's asleep.
+  drowsiness: F64 = 0.0,
+  wing_openness: F64 = wings.half_open,
+  leg_length: F64 = standing_leg_length,
+}
+
+pub fn Wyvern.asleep_on(perch: Perch, turbine: Turbine) -> Wyvern {
+  legs = upright_on(perch, turbine) * (sleeping_leg_length - 0.14)
+  Wyvern {
+    body: Motion { position: turbine.position_of(perch) + legs },
+    feet: feet.holding(perch, perch, body.weight),
+    activity: :resting(perch),
+    drowsiness: 1.0,
+    leg_length: sleeping_leg_length,
+  }
+}
+
+pub fn Wyvern.is_asleep(self) -> Bool { @drowsiness >= 1.0 }
+
+// How far through a stride she is, from 0 to 1.
+pub fn Wyvern.stride_share(self) -> F64 { min(@seconds / stride_seconds, 1.0) }
+
+pub fn Wyvern.outlook(self, around: Surroundings) -> Outlook {
+  Outlook {
+    rotor: around.turbine.rotor,
+    wind: around.wind.steady,
+    is_rotor_held: around.is_rotor_held,
+    standing_on: @activity.base(),
+  }
+}
+
+pub fn Wyvern.advance(edit self, around: Surroundings, seconds: F64) {
+  @seconds += seconds
+  @until_next_thought -= seconds
+  @doze(around, seconds)
+  @begin(@next_activity(around))
+  if @until_next_thought <= 0.0 { @until_next_thought = thinking_seconds }
+  @relax_into_pose(seconds)
+  @move(around, seconds)
+}
+
+fn Wyvern.begin(edit self, activity: Activity) {
+  if activity == @activity { return }
+  @activity = activity
+  @seconds = 0.0
+  @drowsiness = 0.0
+}
+
+fn Wyvern.doze(edit self, around: Surroundings, seconds: F64) {
+  is_comfortable = @activity is :resting(perch)
+    and is_level(around.turbine.rotor, perch)
+    and around.tail_pull is none
+    and @feet.force.length() < waking_force
+  @drowsiness = if is_comfortable {
+    min(@drowsiness + seconds / dozing_off_seconds, 1.0)
+  } else {
+    0.0
+  }
+}
+
+fn Wyvern.next_activity(self, around: Surroundings) -> Activity {
+  outlook = @outlook(around)
+  is_thinking = @until_next_thought <= 0.0 and not @is_asleep() and around.tail_pull is none
+  match @activity {
+    :resting(here) if @is_hauling_herself_onto(here, around.turbine) => @activity
+    :resting(here) if is_thinking => mind.from_standing(outlook, here)
+    :hanging(here) if is_thinking => mind.from_hanging(outlook, here, @seconds)
+    :circling if is_thinking => @if_she_can_land(mind.from_circling(outlook, @seconds), around)
+    :clambering(stride) if @seconds >= stride_seconds => mind.from_standing(outlook, stride.to)
+    :falling(_) if @seconds >= falling_seconds => :circling
+    :landing(_) if around.tail_pull is not none => :circling
+    :landing(perch) if @seconds >= landing_seconds => {
+      gap = @body.position.distance_to(around.turbine.position_of(perch))
+      if gap <= grabbing_range { :resting(perch) } else { :circling }
+    }
+    else => @activity
+  }
+}
+
+fn Wyvern.is_hauling_herself_onto(self, perch: Perch, turbine: Turbine) -> Bool {
+  @seconds < longest_haul_seconds and @body.position.y > turbine.position_of(perch).y
+}
+
+// She puts off a landing until her circuit brings her somewhere that she can make it from.
+fn Wyvern.if_she_can_land(self, plan: Activity, around: Surroundings) -> Activity {
+  :landing(perch) = plan else return plan
+  effort = @landing_force(perch, around, landing_seconds).length()
+  if effort < 0.6 * body.most_thrust { plan } else { :circling }
+}
+
+// She aims just above where she expects the perch to be in `seconds`.
+fn Wyvern.landing_force(self, perch: Perch, around: Surroundings, seconds: F64) -> Vector {
+  then = Turbine { ..around.turbine, rotor: @outlook(around).unladen_after(seconds) }
+  position = then.position_of(perch) + upright_on(perch, then) * standing_leg_length
+  @body.arriving_force(Motion { position, velocity: then.velocity_of(perch) * 0.8 }, seconds)
+}
+
+fn Wyvern.relax_into_pose(edit self, seconds: F64) {
+  (leg_length, wing_openness) = match @activity {
+    :resting(_) => (mix(standing_leg_length, sleeping_leg_length, @drowsiness), wings.half_open)
+    :clambering(_) => (standing_leg_length, 0.7)
+    :hanging(_) => (hanging_leg_length, 0.6)
+    :falling(_) => (standing_leg_length, 0.4)
+    :circling | :landing(_) => (standing_leg_length, 1.0)
+  }
+
+  @leg_length = mix(@leg_length, leg_length, 4.0 * seconds)
+  @wing_openness = mix(@wing_openness, wing_openness, 4.0 * seconds)
+}
+
+fn Wyvern.move(edit self, around: Surroundings, seconds: F64) {
+  air = xy(around.wind.speed(), 0.0) - @body.velocity
+  natural = body.weight + wings.drag(air, @wing_openness)
+  @take_the_strain(around.turbine)
+  force = natural + @thrust(around, natural) - @feet.force + (around.tail_pull else Vector {})
+  @body = @body.pushed(force, seconds)
+}
+
+fn Wyvern.take_the_strain(edit self, turbine: Turbine) {
+  stance = @stance(turbine) else {
+    @feet = Feet()
+    return
+  }
+
+  (left, right) = @footing()
+  @feet = feet.holding(left, right, -@body.leg_force(stance))
+  if not @feet.is_touching() { @begin(:falling(:torn_off)) }
+}
+
+// The perches that her left and right feet are trying to hold.
+fn Wyvern.footing(self) -> (Perch?, Perch?) {
+  match @activity {
+    :resting(perch) => (perch, perch)
+    :hanging(perch) => (perch, none)
+    :clambering(stride) if @stride_share() < right_foot_lands => (stride.from, none)
+    :clambering(stride) if @stride_share() < left_foot_lifts => (stride.from, stride.to)
+    :clambering(stride) => (none, stride.to)
+    else => (none, none)
+  }
+}
+
+fn Wyvern.stance(self, turbine: Turbine) -> Stance? {
+  to = try @activity.base()
+  from = if @activity is :clambering(stride) { stride.from } else { to }
+  share = @stride_share()
+  foothold = Motion {
+    position: turbine.position_of(from).toward(turbine.position_of(to), share),
+    velocity: turbine.velocity_of(from).toward(turbine.velocity_of(to), share),
+  }
+
+  upright = if @activity is :hanging(_) { none } else { some(upright_on(to, turbine)) }
+  Stance { foothold, leg_length: @leg_length, upright }
+}
+
+// She leans with a gentle slope, but climbs a steep blade like a ladder.
+fn upright_on(perch: Perch, turbine: Turbine) -> Vector {
+  -heading(0.4 * (2.0 * turbine.rotor.tilt(perch.blade)).sin()).across()
+}
+
+// Her wingbeats make up for `natural`, which is her weight and the wind, as far as they can.
+fn Wyvern.thrust(self, around: Surroundings, natural: Vector) -> Vector {
+  wanted = match @activity {
+    :circling => @body.circling_force()
+    :landing(perch) => @landing_force(perch, around, max(landing_seconds - @seconds, 0.15))
+    else => return Vector {}
+  }
+
+  (wanted - natural).limited_to(body.most_thrust)
+}
