@@ -1,5 +1,3 @@
-import ./choice
-import ./feet
 import ./forecast
 import ./vector { xy }
 import ./wind { WindSpeed }

@@ -1,0 +1,2 @@
+.stars { stroke: #fff6e0; stroke-linecap: round; }
+.moon { fill: #fff1cf; }

@@ -1,0 +1,98 @@
+// The backdrop, which never moves: an evening sky, mountains and a castle.
+import ../rules/vector { mix, xy }
+import ./paths { curve, pair, polyline, scatter }
+
+// The landscape reaches this far to each side, which is enough for the widest window.
+pub const extent = 110.0
+
+pub view Landscape() {
+  <defs>
+    <linearGradient id="dusk" gradientUnits="userSpaceOnUse" x1="0" y1="-48" x2="0" y2="-4">
+      <stop offset="0" stop-color="#121a40"/>
+      <stop offset=".38" stop-color="#27407a"/>
+      <stop offset=".62" stop-color="#55699f"/>
+      <stop offset=".8" stop-color="#c08ba4"/>
+      <stop offset=".93" stop-color="#ffbd8e"/>
+    </linearGradient>
+    <radialGradient id="glow">
+      <stop offset="0" stop-color="#ffe3a8" stop-opacity=".55"/>
+      <stop offset="1" stop-color="#ffe3a8" stop-opacity="0"/>
+    </radialGradient>
+  </defs>
+  <rect x={-extent} y="-150" width={2.0 * extent} height="160" fill="url(#dusk)"/>
+  <path class="stars" d={stars(700, 1.0)} stroke-width=".09" opacity=".6"/>
+  <path class="stars" d={stars(130, 2.0)} stroke-width=".17"/>
+  <g transform="translate(16 -34)">
+    <circle r="2.1" fill="#243972"/>
+    <circle r="7" fill="url(#glow)" opacity=".3"/>
+    <path class="moon" d="M.4 -2.1A2.14 2.14 0 1 1 -1.85 1.05A1.95 1.95 0 0 0 .4 -2.1Z"/>
+  </g>
+  <ellipse cx="14" cy="-6" rx="30" ry="9" fill="url(#glow)"/>
+  <path fill="#a181ab" d={mountains(6.0, 5.5, 1.0)}/>
+  <path fill="#74699f" d={mountains(4.5, 3.6, 2.0)}/>
+  <Castle/>
+  <path fill="#3b4a7c" d={hills(far_hill)}/>
+  <path fill="#2f3f6e" d={pines()}/>
+  <path fill="#27465f" d={hills(village_hill)}/>
+}
+
+fn stars(count: Int, salt: F64) -> Text {
+  List
+    .filled_by(count, i => {
+      place = xy(mix(-extent, extent, scatter(i, salt)), -23.0 - 34.0 * scatter(i, salt + 0.5))
+      "M{pair(place)}h0"
+    })
+    .join("")
+}
+
+fn mountains(base: F64, rise: F64, salt: F64) -> Text {
+  peaks = List.filled_by(141, i => {
+    x = mix(-extent, extent, F64(i) / 140.0)
+    ridge = 1.0 - (0.13 * x + 2.3 * salt).sin().abs() * 0.7 - (0.31 * x + salt).sin().abs() * 0.3
+    xy(x, -base - rise * ridge - 0.7 * scatter(i, salt))
+  })
+
+  "{polyline(peaks)}V10H{-extent}Z"
+}
+
+fn far_hill(x: F64) -> F64 { -3.6 - 0.7 * (0.16 * x + 4.0).sin() - 0.3 * (0.41 * x).sin() }
+
+pub fn village_hill(x: F64) -> F64 { -1.5 - 0.8 * (0.13 * x - 0.2).sin() }
+
+// The land below a skyline.
+pub fn hills(height_at: fn(F64) -> F64) -> Text {
+  skyline = List.filled_by(111, i => {
+    x = mix(-extent, extent, F64(i) / 110.0)
+    xy(x, height_at(x))
+  })
+
+  "{curve(skyline)}V10H{-extent}Z"
+}
+
+// They grow in clumps.
+fn pines() -> Text {
+  var path = ""
+  for i in 0..420 {
+    x = mix(-extent, extent, scatter(i, 7.0))
+    if (0.3 * x + 1.0).sin() < 0.1 { continue }
+    tall = 0.9 + 0.9 * scatter(i, 8.0)
+    foot = xy(x, far_hill(x) + 0.2 + 1.2 * scatter(i, 9.0))
+    path.add(polyline([
+      foot - xy(0.3 * tall, 0.0),
+      foot - xy(0.0, tall),
+      foot + xy(0.3 * tall, 0.0),
+    ]))
+  }
+
+  path
+}
+
+view Castle() {
+  <g transform="translate(-16 -7.2) scale(.085)">
+    <path
+      fill="#4f5188"
+      d="M-90 60L-56 30L-44 26L-34 4L-28 0V-22h-2l6 -14l6 14h-2v8h3v-3h3v3h3V-38h-2l8 -22v-9l9 2l-8 3v4l8 22h-2v12h3v-3h3v3h3v-3h3v15h7V-28h-2l6 -13l6 13h-2V0L34 10L40 30L58 38L84 60Z"
+    />
+    <path fill="#ffd08a" d="M-6 -33h3v6h-3ZM-25 -17h2v4h-2ZM22 -22h2v4h-2ZM5 -18h2v4h-2Z"/>
+  </g>
+}

@@ -1,0 +1,2 @@
+svg { position: absolute; inset: 0; width: 100%; height: 100%; }
+.scene { will-change: transform; }
