@@ -1,4 +1,4 @@
-import test_tabs { css, open_tab, wait }
+import test_tabs { becomes_true, css, open_tab, wait }
 
 with test_tabs
 
@@ -8,4 +8,11 @@ test "the page opens on a turbine with three blades, whose tower sways by itself
   before = tab.attribute(css(".hub"), "transform")
   wait(1s)
   expect tab.attribute(css(".hub"), "transform") != before
+}
+
+test "she snores until a gust tips her perch" {
+  tab = open_tab("/")
+  tab.set_frame_rate(10)
+  expect tab.count(css(".wyvern .foot")) == 2 and tab.count(css(".snore")) == 3
+  expect becomes_true(20s, () => tab.count(css(".snore")) == 0)
 }

@@ -1,5 +1,6 @@
 // The wind, the turbine and the wyvern together.
 import math { pi }
+import ./figure { Figure }
 import ./perch { Perch }
 import ./rotor { Rotor }
 import ./turbine { Bend, Push, Turbine }
@@ -9,7 +10,7 @@ import ./wyvern { Surroundings, Wyvern }
 // Every step is this many seconds, so that she does the same on any screen.
 pub const step_seconds = 1.0 / 120.0
 
-pub data World { wind: Wind, turbine: Turbine, wyvern: Wyvern }
+pub data World { wind: Wind, turbine: Turbine, wyvern: Wyvern, figure: Figure }
 
 // She starts asleep where her weight holds the rotor still, on a blade that the first gust will
 // tip.
@@ -20,7 +21,9 @@ pub fn World.new() -> World {
     blades: [Bend { offset: -0.2 }, Bend {}, Bend {}],
   }
 
-  World { wind: Wind {}, turbine, wyvern: Wyvern.asleep_on(Perch { blade: 0, rung: 3 }, turbine) }
+  wind = Wind {}
+  wyvern = Wyvern.asleep_on(Perch { blade: 0, rung: 3 }, turbine)
+  World { wind, turbine, wyvern, figure: Figure(wyvern, Surroundings { turbine, wind }) }
 }
 
 pub fn World.surroundings(self) -> Surroundings { Surroundings { turbine: @turbine, wind: @wind } }
@@ -34,4 +37,5 @@ pub fn World.step(edit self) {
   @wind.advance(step_seconds)
   @wyvern.advance(@surroundings(), step_seconds)
   @turbine = @turbine.advanced(@wind.speed(), @wyvern.feet.loads(), Push {}, step_seconds)
+  @figure.follow(@wyvern, @surroundings(), step_seconds)
 }
