@@ -1,16 +1,17 @@
 // The wind, the turbine and the wyvern together.
 import math { pi }
 import ./figure { Figure }
+import ./hand { Hand }
 import ./perch { Perch }
 import ./rotor { Rotor }
-import ./turbine { Bend, Push, Turbine }
+import ./turbine { Bend, Turbine }
 import ./wind { Wind }
 import ./wyvern { Surroundings, Wyvern }
 
 // Every step is this many seconds, so that she does the same on any screen.
 pub const step_seconds = 1.0 / 120.0
 
-pub data World { wind: Wind, turbine: Turbine, wyvern: Wyvern, figure: Figure }
+pub data World { wind: Wind, turbine: Turbine, wyvern: Wyvern, figure: Figure, hand: Hand = Hand() }
 
 // She starts asleep where her weight holds the rotor still, on a blade that the first gust will
 // tip.
@@ -26,16 +27,29 @@ pub fn World.new() -> World {
   World { wind, turbine, wyvern, figure: Figure(wyvern, Surroundings { turbine, wind }) }
 }
 
-pub fn World.surroundings(self) -> Surroundings { Surroundings { turbine: @turbine, wind: @wind } }
+pub fn World.surroundings(self) -> Surroundings {
+  Surroundings {
+    turbine: @turbine,
+    wind: @wind,
+    tail_pull: @hand.tail_pull(@wyvern.body, @figure),
+    is_rotor_held: @hand.is_holding_rotor(),
+  }
+}
 
 pub fn World.step(edit self) {
   // While she isn't touching it, the turbine moves exactly as it would if she weren't there.
   claim if not @wyvern.feet.is_touching() {
-    identical(@turbine, (old @turbine).advanced(@wind.speed(), [], Push {}, step_seconds))
+    identical(
+      @turbine,
+      (old @turbine).advanced(@wind.speed(), [], @hand.push(old @turbine), step_seconds),
+    )
   }
 
   @wind.advance(step_seconds)
+  @hand.advance(step_seconds)
   @wyvern.advance(@surroundings(), step_seconds)
-  @turbine = @turbine.advanced(@wind.speed(), @wyvern.feet.loads(), Push {}, step_seconds)
+  @turbine =
+    @turbine.advanced(@wind.speed(), @wyvern.feet.loads(), @hand.push(@turbine), step_seconds)
   @figure.follow(@wyvern, @surroundings(), step_seconds)
+  if @hand.grasp_on_tail(@figure) is some(grasp) { @figure.tail.pull(grasp) }
 }

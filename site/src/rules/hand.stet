@@ -1,0 +1,155 @@
+// The visitor's hand, which can hold a blade, the tower or her tail, and can fling or tug.
+import ./body { Motion }
+import ./figure { Figure }
+import ./perch { Blade, blade_count }
+import ./rotor { inertia }
+import ./tail { Grasp, link_count, link_length }
+import ./turbine { Push, Turbine, blade_length, tower_height }
+import ./vector { Vector, wrapped, xy }
+
+// The hand can take hold of something that's this many meters away.
+const reach = 2.2
+
+// The hardest that it can spin the rotor, in radians a second and in newton meters.
+const fastest_spin = 4.5
+const most_torque = 8.0 * inertia
+
+// A fling without a drag is gentler, so that she has a chance of riding it out.
+const gentle_torque = 3.0 * inertia
+
+// The hardest that it can pull, in newtons. Her two feet can't hold against this.
+const most_pull = 30000.0
+
+// A tug pulls this hard, and each one that comes before it's over adds as much again.
+const tug_pull = 10000.0
+const tug_seconds = 0.9
+
+// Each hold remembers how it was first taken, so that taking it jerks nothing.
+pub type Hold =
+  | blade(blade: Blade, angle_offset: F64)
+  | tower(x_offset: F64)
+  | tail(joint: Int, slack: F64)
+
+data Fling { spin: F64, torque: F64, seconds_left: F64 }
+data Tug { pull: F64, seconds_left: F64 }
+
+pub type Hand {
+  pub readonly hold: Hold? = none,
+  pub readonly position: Vector = Vector {},
+  fling: Fling? = none,
+  tug: Tug? = none,
+}
+
+pub fn Hand.new() -> Hand { Hand {} }
+
+// What a hand at `point` would take hold of. Her tail comes first, where it crosses something else.
+pub fn hold_at(point: Vector, turbine: Turbine, figure: Figure) -> Hold? {
+  var options = List<(F64, Hold)>()
+  for joint, place in figure.tail.joints {
+    slack = max(figure.position.distance_to(point), 1.2 + link_length * F64(joint))
+    options.push((place.distance_to(point) - 0.5, :tail(joint, slack)))
+  }
+
+  // A hand on her trunk has her by the root of her tail.
+  options.push((figure.position.distance_to(point) - 1.0, :tail(0, reach + 1.0)))
+
+  for meters in 1..=blade_length.to_int_clamped() {
+    for blade in 0..blade_count {
+      angle_offset = (point - turbine.hub()).angle() - turbine.rotor.blade_angle(blade)
+      distance = turbine.blade_point(blade, F64(meters)).distance_to(point)
+      options.push((distance, :blade(blade, angle_offset)))
+    }
+  }
+
+  for meters in 3..tower_height.to_int_clamped() {
+    distance = turbine.tower_point(F64(meters) / tower_height).distance_to(point)
+    options.push((distance + 0.8, :tower(point.x - turbine.tower.offset)))
+  }
+
+  (distance, nearest) = try options.min_by(option => option.0)
+  if distance <= reach { nearest } else { none }
+}
+
+pub fn Hand.grab(edit self, point: Vector, turbine: Turbine, figure: Figure) {
+  @position = point
+  @hold = hold_at(point, turbine, figure)
+  if @is_holding_rotor() { @fling = none }
+}
+
+pub fn Hand.move_to(edit self, point: Vector) { @position = point }
+
+// A blade that's let go on the move is flung.
+pub fn Hand.release(edit self, turbine: Turbine) {
+  if @dragged_spin(turbine) is some(spin) and spin.abs() > 0.5 {
+    @fling = Fling { spin, torque: most_torque, seconds_left: 0.45 }
+  }
+
+  @drop()
+}
+
+pub fn Hand.drop(edit self) { @hold = none }
+
+// `direction` is 1 for clockwise and -1 for the other way. Each fling adds to the spin.
+pub fn Hand.fling_rotor(edit self, direction: F64, turbine: Turbine) {
+  spin = direction * min(max(direction * turbine.rotor.spin, 0.0) + 2.0, fastest_spin)
+  @fling = Fling { spin, torque: gentle_torque, seconds_left: 1.1 }
+}
+
+pub fn Hand.tug_tail(edit self) {
+  @tug = Tug { pull: min((@tug?.pull else 0.0) + tug_pull, most_pull), seconds_left: tug_seconds }
+}
+
+pub fn Hand.advance(edit self, seconds: F64) {
+  if edit @fling is some(fling) { fling.seconds_left -= seconds }
+  if edit @tug is some(tug) { tug.seconds_left -= seconds }
+  if @fling is some(fling) and fling.seconds_left <= 0.0 { @fling = none }
+  if @tug is some(tug) and tug.seconds_left <= 0.0 { @tug = none }
+}
+
+pub fn Hand.is_holding_rotor(self) -> Bool { @hold is some(:blade(_, _)) }
+
+// A held blade chases the hand, and the further behind it is, the faster it goes.
+fn Hand.dragged_spin(self, turbine: Turbine) -> F64? {
+  some(:blade(blade, angle_offset)) = @hold else return none
+  lag = (@position - turbine.hub()).angle() - angle_offset - turbine.rotor.blade_angle(blade)
+  (5.0 * wrapped(lag)).clamp(-fastest_spin, fastest_spin)
+}
+
+pub fn Hand.push(self, turbine: Turbine) -> Push {
+  var push = Push {}
+  if @dragged_spin(turbine) is some(spin) {
+    push.torque = torque_toward(spin, turbine, most_torque)
+  } else if @fling is some(fling) {
+    push.torque = torque_toward(fling.spin, turbine, fling.torque)
+  }
+
+  if @hold is some(:tower(x_offset)) {
+    stretch = @position.x - x_offset - turbine.tower.offset
+    push.sideways = (8000.0 * stretch - 3000.0 * turbine.tower.speed).clamp(-most_pull, most_pull)
+  }
+
+  push
+}
+
+fn torque_toward(spin: F64, turbine: Turbine, limit: F64) -> F64 {
+  (14.0 * inertia * (spin - turbine.rotor.spin)).clamp(-limit, limit)
+}
+
+// The force on her body, or none if nobody has her tail.
+pub fn Hand.tail_pull(self, body: Motion, figure: Figure) -> Vector? {
+  some(:tail(_, slack)) = @hold else return @tug.map(tug => tug_direction(figure) * tug.pull)
+  line = @position - body.position
+  if line.length() <= slack { return Vector {} }
+  tension = 6000.0 * (line.length() - slack) - 800.0 * body.velocity.along(line.with_length(1.0))
+  line.with_length(tension.clamp(0.0, most_pull))
+}
+
+pub fn Hand.grasp_on_tail(self, figure: Figure) -> Grasp? {
+  if @hold is some(:tail(joint, _)) { return Grasp { joint, position: @position } }
+  tug = try @tug
+  straight_out = figure.position + tug_direction(figure) * (6.5 + 0.8 * tug.pull / tug_pull)
+  Grasp { joint: link_count, position: figure.tail.tip().toward(straight_out, 0.35) }
+}
+
+// A tug is downward and from behind.
+fn tug_direction(figure: Figure) -> Vector { xy(-0.6 * figure.facing, 0.8) }

@@ -1,0 +1,92 @@
+import ./vector { heading }
+import ./world { World, film }
+
+fn grab(edit world: World, point: Vector) { world.hand.grab(point, world.turbine, world.figure) }
+
+// Takes the blade that points up and to the right, and turns it through `angle`.
+fn drag_blade(edit world: World, angle: F64, seconds: F64) -> List<World> {
+  start = world.turbine.rotor.blade_angle(1)
+  grab(edit world, world.turbine.blade_point(1, 9.0))
+  var frames = List<World>()
+  for i in 1..=10 {
+    world.hand.move_to(world.turbine.hub() + heading(start + angle * F64(i) / 10.0) * 9.0)
+    frames.append(film(edit world, seconds / 10.0))
+  }
+
+  frames
+}
+
+fn is_torn_off(frames: [World]) -> Bool {
+  frames.any(frame => frame.wyvern.activity == :falling(:torn_off))
+}
+
+test "the hand takes whatever is under it, and nothing from the sky" {
+  World { turbine, figure, .. } = World()
+  expect hold_at(turbine.blade_point(2, 11.0), turbine, figure) is some(:blade(2, _))
+  expect hold_at(xy(0.0, -5.0), turbine, figure) is some(:tower(_))
+  expect hold_at(figure.tail.tip(), turbine, figure) is some(:tail(12, _))
+  expect hold_at(figure.position, turbine, figure) is some(:tail(0, _))
+  expect hold_at(xy(15.0, -10.0), turbine, figure) is none
+}
+
+test "a blade that's moved gently follows the hand without waking her, and isn't flung" {
+  var world = World()
+  expect drag_blade(edit world, -0.4, 2.0).all(frame => frame.wyvern.is_asleep())
+  _ = film(edit world, 1.0)
+  expect world.turbine.blade_point(1, 9.0).distance_to(world.hand.position) < 0.3
+  world.hand.release(world.turbine)
+  expect film(edit world, 1.0).all(frame => frame.turbine.rotor.spin.abs() < 0.1)
+}
+
+test "a quick flick spins the rotor that way, and throws her off" {
+  direction = each(1.0, -1.0)
+  var world = World()
+  _ = drag_blade(edit world, direction, 0.15)
+  world.hand.release(world.turbine)
+  expect film(edit world, 1.0).any(frame => direction * frame.turbine.rotor.spin > 2.5)
+  expect not world.wyvern.feet.is_touching()
+}
+
+test "a flick that's interrupted isn't followed through" {
+  var world = World()
+  _ = drag_blade(edit world, 1.0, 0.15)
+  world.hand.drop()
+  expect world.hand.push(world.turbine) == Push {}
+}
+
+test "taking her tail wakes her, and pulling it hard tears her off" {
+  var world = World()
+  grab(edit world, world.figure.tail.tip())
+  expect not is_torn_off(film(edit world, 1.0)) and not world.wyvern.is_asleep()
+
+  world.hand.move_to(xy(-22.0, -26.0))
+  expect is_torn_off(film(edit world, 1.0))
+
+  // She can't land until it's let go, and it stays in the hand.
+  expect film(edit world, 15.0).all(frame => frame.wyvern.activity.goal() is none)
+  expect world.figure.tail.tip().distance_to(world.hand.position) < 0.6
+  world.hand.release(world.turbine)
+  expect film(edit world, 15.0).any(frame => frame.wyvern.feet.is_touching())
+}
+
+test "one tug reverses the rotor, and three at once tear her off" {
+  var world = World()
+  world.hand.tug_tail()
+  frames = film(edit world, 1.0)
+  expect not is_torn_off(frames) and world.turbine.rotor.spin < -0.3
+  expect world.hand.tail_pull(world.wyvern.body, world.figure) is none
+
+  world = World()
+  for _ in 0..3 { world.hand.tug_tail() }
+  expect is_torn_off(film(edit world, 1.0))
+}
+
+test "a tower that's pulled over and let go swings back past upright" {
+  var world = World()
+  grab(edit world, xy(0.0, -6.0))
+  world.hand.move_to(xy(4.0, -6.0))
+  _ = film(edit world, 3.0)
+  expect world.turbine.tower.offset > 1.5
+  world.hand.release(world.turbine)
+  expect film(edit world, 2.0).any(frame => frame.turbine.tower.offset < -1.0)
+}
