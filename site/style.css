@@ -1,18 +1,43 @@
 @import "stet/look";
 
-@palette { color: #f2a13e; gray: cool }
+@palette { color: #ffb454; gray: cool }
 
 :root {
   --font-heading: "Iowan Old Style", "Palatino Linotype", Palatino, Georgia, "Liberation Serif", serif;
   --night: #10172f;
   --cream: #fff3dc;
+  --mist: #aeb9e0;
+  --amber: #ffb454;
+  --ember: #ff7a5c;
+  --teal: #5fd6cc;
+  --rule: #273158;
 }
 
 body { margin: 0; background: var(--night); }
-main { display: grid; height: 100dvh; color: var(--cream); background: var(--night); }
 
-.stage { position: relative; overflow: hidden; user-select: none; }
+main {
+  display: grid;
+  grid-template: minmax(0, 1fr) / minmax(0, 1fr) 22.5rem;
+  height: 100dvh;
+  color: var(--cream);
+  background: var(--night);
+}
 
-hgroup { position: absolute; top: 1.5rem; left: 1.75rem; pointer-events: none; }
-h1 { margin: 0; font: 600 clamp(1.5rem, 2.8vw, 2.6rem) / 1.05 var(--font-heading); color: var(--cream); }
+.stage { position: relative; overflow: hidden; user-select: none; -webkit-user-select: none; }
+
+hgroup { position: absolute; top: 1.25rem; left: 1.5rem; pointer-events: none; }
 hgroup p { margin: 0.3rem 0 0; font: italic 1.1rem var(--font-heading); color: #c9d2f2; }
+h1 { margin: 0; font: 600 clamp(1.3rem, 2.6vw, 2.6rem) / 1.05 var(--font-heading); color: var(--cream); }
+h2 { margin: 0; font: 600 1.15rem / 1.3 var(--font-heading); color: var(--cream); }
+
+aside { padding: 0.25rem 1.25rem; overflow-y: auto; }
+aside > section { padding: 0.9rem 0; }
+aside > section + section { border-top: 1px solid var(--rule); }
+
+/* On an upright phone the scene stays in view, and the panel scrolls under it. */
+@media (max-width: 50rem) and (orientation: portrait) {
+  main { grid-template: min(62dvh, 125vw) minmax(0, 1fr) / minmax(0, 1fr); }
+  hgroup { top: 0.75rem; left: 1rem; }
+  hgroup p { font-size: 0.95rem; }
+  aside { padding-inline: 1rem; }
+}

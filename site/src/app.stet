@@ -1,13 +1,28 @@
+import widgets/shortcuts
+import ./play
+import ./views/controls { Mischief, Toolbar, keyed_commands }
 import ./views/stage { Stage }
 
 view Page() {
-  <main class="dark">
+  var listener = shortcuts.Listener()
+
+  fn hear(key: KeyEvent) {
+    if not key.repeat and @listener.press(key, keyed_commands) is some(command) {
+      play.obey(command)
+    }
+  }
+
+  <main class="dark" on.keydown={hear(event)}>
     <div class="stage">
       <Stage/>
       <hgroup>
         <h1>"Wyvern on the Turbine"</h1>
         <p>"She only wants a nap."</p>
       </hgroup>
+      <Toolbar/>
     </div>
+    <aside>
+      <Mischief/>
+    </aside>
   </main>
 }

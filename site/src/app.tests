@@ -16,3 +16,5 @@ test "she snores until a gust tips her perch" {
   expect tab.count(css(".wyvern .foot")) == 2 and tab.count(css(".snore")) == 3
   expect becomes_true(20s, () => tab.count(css(".snore")) == 0)
 }
+
+test "the page survives whatever is clicked" { open_tab("/").run_random_steps(40) }

@@ -1,19 +1,34 @@
 // The running world, and the controls that change it.
+import ./rules/hand { hold_at }
+import ./rules/vector { Vector }
+import ./rules/wind { WindSpeed }
 import ./rules/world { World, step_seconds }
 
 // A hidden tab gets no frames, so a long gap between two counts as this many seconds.
 const longest_frame = 0.1
+const slow_motion_rate = 0.25
 
 pub var world = World()
+pub var is_paused = false
+pub var is_slow = false
 
 // Time that has passed on the screen, but is less than a whole step.
 var spare_seconds = 0.0
 
+// The pointer that has hold of something. Any other fingers are ignored until it lets go.
+var holding_pointer: Int? = none
+
+pub live is_holding = @holding_pointer is not none
+pub live can_grab = hold_at(@world.hand.position, @world.turbine, @world.figure) is not none
+
 task run {
+  run while not @is_paused
+
   var last_frame = await Window.next_frame()
   loop {
     now = await Window.next_frame()
-    advance(min((now - last_frame) / 1000.0, longest_frame))
+    seconds = min((now - last_frame) / 1000.0, longest_frame)
+    advance(if @is_slow { seconds * slow_motion_rate } else { seconds })
     last_frame = now
   }
 }
@@ -24,4 +39,58 @@ fn advance(seconds: F64) {
     @spare_seconds -= step_seconds
     @world.step()
   }
+}
+
+// A button that's released in another window is never reported.
+task drop_on_blur {
+  loop {
+    await Window.wait_for(["blur"])
+    if @holding_pointer is some(pointer) { cancel(pointer) }
+  }
+}
+
+pub fn press(pointer: Int, point: Vector) {
+  if @is_holding { return }
+  @world.hand.grab(point, @world.turbine, @world.figure)
+  if @world.hand.hold is none { return }
+  @holding_pointer = pointer
+  @is_paused = false
+}
+
+pub fn move(pointer: Int, point: Vector) {
+  if @holding_pointer is none or @holding_pointer == pointer { @world.hand.move_to(point) }
+}
+
+pub fn release(pointer: Int) {
+  if @holding_pointer != pointer { return }
+  @world.hand.release(@world.turbine)
+  @holding_pointer = none
+}
+
+pub fn cancel(pointer: Int) {
+  if @holding_pointer != pointer { return }
+  @world.hand.drop()
+  @holding_pointer = none
+}
+
+pub fn set_wind(setting: WindSpeed) { @world.wind.setting = setting }
+
+pub type Command = fling_back | fling_forward | gust | tug | pause | slow_motion | start_over
+
+pub fn obey(command: Command) {
+  match command {
+    :fling_back => @world.hand.fling_rotor(-1.0, @world.turbine)
+    :fling_forward => @world.hand.fling_rotor(1.0, @world.turbine)
+    :gust => @world.wind.call_gust()
+    :tug => @world.hand.tug_tail()
+    :pause => @is_paused = not @is_paused
+    :slow_motion => @is_slow = not @is_slow
+    :start_over => {
+      @world = World()
+      @holding_pointer = none
+    }
+  }
+
+  // These would seem to do nothing if the world stayed paused.
+  if command is :fling_back | :fling_forward | :gust | :tug { @is_paused = false }
 }

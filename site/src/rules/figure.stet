@@ -50,9 +50,8 @@ pub fn Figure.follow(edit self, wyvern: Wyvern, around: Surroundings, seconds: F
   @pitch += wrapped(@wanted_pitch(wyvern, around.turbine) - @pitch) * 9.0 * seconds
 
   is_flying = wyvern.activity is :circling | :landing(_)
-  is_alarmed = around.tail_pull is not none
-    or wyvern.activity is :falling(:torn_off)
-    or wyvern.feet.force.length() > 0.7 * wyvern.feet.grip()
+  is_alarmed =
+    around.tail_pull is not none or wyvern.activity is :falling(:torn_off) or wyvern.is_clinging()
   @slump = mix(@slump, wyvern.drowsiness.powi(2), 6.0 * seconds)
   @flight = mix(@flight, if is_flying { 1.0 } else { 0.0 }, 5.0 * seconds)
   @alarm = mix(@alarm, if is_alarmed { 1.0 } else { 0.0 }, 9.0 * seconds)
@@ -76,7 +75,8 @@ fn Figure.wanted_pitch(self, wyvern: Wyvern, turbine: Turbine) -> F64 {
   travel = travel_of(wyvern, turbine)
   climb = @facing * travel.y.atan2(travel.x.abs() + 1.0)
   match wyvern.activity {
-    :resting(perch) | :hanging(perch) => (@position - turbine.position_of(perch)).angle() + pi / 2.0
+    :resting(perch) => (@position - turbine.position_of(perch)).angle() + pi / 2.0
+    :hanging(perch) => (@position - turbine.position_of(perch)).angle() + pi / 2.0 - @facing
     :clambering(_) => 0.9 * climb
     :falling(_) => @pitch - 0.7 * @facing
     :circling => 0.7 * climb
@@ -94,7 +94,7 @@ fn Figure.wanted_foot(self, side: Side, wyvern: Wyvern, turbine: Turbine) -> Vec
 
   loose = match wyvern.activity {
     :clambering(stride) => swinging_foot(side, stride, wyvern.stride_share(), turbine)
-    :hanging(_) => @place(xy(0.9 + 0.4 * @wingbeat.sin(), 1.2))
+    :hanging(_) => @place(xy(0.3 + 0.5 * @wingbeat.sin(), 1.8))
     :landing(_) if wyvern.seconds > 1.2 => @place(xy(0.5, 1.8))
     else => @place(xy(-1.5, 1.1))
   }

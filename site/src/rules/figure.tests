@@ -4,7 +4,7 @@ import ./world { World, film }
 // Half a minute of sleeping, hanging, falling, circling and landing.
 fn eventful_film() -> List<World> {
   var world = World()
-  world.wind.setting = 14
+  world.wind.setting = 20
   film(edit world, 30.0)
 }
 

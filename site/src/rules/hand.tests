@@ -1,3 +1,4 @@
+import ./feet
 import ./vector { heading }
 import ./world { World, film }
 
@@ -89,4 +90,12 @@ test "a tower that's pulled over and let go swings back past upright" {
   expect world.turbine.tower.offset > 1.5
   world.hand.release(world.turbine)
   expect film(edit world, 2.0).any(frame => frame.turbine.tower.offset < -1.0)
+}
+
+test "she rides out the jolt of a gentle fling on both feet" {
+  var world = World()
+  world.hand.fling_rotor(1.0, world.turbine)
+  frames = film(edit world, 0.8)
+  expect frames.any(frame => frame.wyvern.feet.force.length() > feet.grip_per_foot)
+  expect frames.all(frame => frame.wyvern.feet.loads().size == 2)
 }

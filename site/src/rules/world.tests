@@ -52,7 +52,7 @@ test "a gale leaves her hanging by one foot, and then tears her off" {
 
 test "once she's off, she circles back and stalls the rotor again" {
   var world = thrown_off(each(0, 4, 8, 10, 12))
-  frames = film(edit world, 60.0)
+  frames = film(edit world, 100.0)
   expect frames.any(frame => frame.wyvern.activity == :circling)
   expect frames.any(frame => frame.wyvern.is_asleep() and frame.turbine.rotor.spin == 0.0)
 }

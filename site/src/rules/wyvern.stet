@@ -22,12 +22,13 @@ pub const right_foot_lands = 0.45
 pub const left_foot_lifts = 0.55
 
 const thinking_seconds = 0.25
+const steadying_seconds = 0.4
 const falling_seconds = 0.7
 const longest_haul_seconds = 1.5
 const dozing_off_seconds = 3.0
 
-// A force on her feet that would wake her, in newtons.
-const waking_force = 7500.0
+// This much force on her feet wakes her, and she won't trust it to one foot.
+const clinging_force = 0.7 * feet.grip_per_foot
 
 // Everything that acts on her. `tail_pull` is none unless someone has hold of her tail.
 pub data Surroundings {
@@ -63,6 +64,8 @@ pub fn Wyvern.asleep_on(perch: Perch, turbine: Turbine) -> Wyvern {
 
 pub fn Wyvern.is_asleep(self) -> Bool { @drowsiness >= 1.0 }
 
+pub fn Wyvern.is_clinging(self) -> Bool { @feet.force.length() > clinging_force }
+
 // How far through a stride she is, from 0 to 1.
 pub fn Wyvern.stride_share(self) -> F64 { min(@seconds / stride_seconds, 1.0) }
 
@@ -78,6 +81,7 @@ pub fn Wyvern.outlook(self, around: Surroundings) -> Outlook {
 pub fn Wyvern.advance(edit self, around: Surroundings, seconds: F64) {
   @seconds += seconds
   @until_next_thought -= seconds
+  if @activity is :resting(_) and @is_clinging() { @until_next_thought = steadying_seconds }
   @doze(around, seconds)
   @begin(@next_activity(around))
   if @until_next_thought <= 0.0 { @until_next_thought = thinking_seconds }
@@ -96,7 +100,7 @@ fn Wyvern.doze(edit self, around: Surroundings, seconds: F64) {
   is_comfortable = @activity is :resting(perch)
     and is_level(around.turbine.rotor, perch)
     and around.tail_pull is none
-    and @feet.force.length() < waking_force
+    and not @is_clinging()
   @drowsiness = if is_comfortable {
     min(@drowsiness + seconds / dozing_off_seconds, 1.0)
   } else {
@@ -112,7 +116,11 @@ fn Wyvern.next_activity(self, around: Surroundings) -> Activity {
     :resting(here) if is_thinking => mind.from_standing(outlook, here)
     :hanging(here) if is_thinking => mind.from_hanging(outlook, here, @seconds)
     :circling if is_thinking => @if_she_can_land(mind.from_circling(outlook, @seconds), around)
-    :clambering(stride) if @seconds >= stride_seconds => mind.from_standing(outlook, stride.to)
+    :clambering(stride) if @seconds >= stride_seconds => if @is_clinging() {
+      :resting(stride.to)
+    } else {
+      mind.from_standing(outlook, stride.to)
+    }
     :falling(_) if @seconds >= falling_seconds => :circling
     :landing(_) if around.tail_pull is not none => :circling
     :landing(perch) if @seconds >= landing_seconds => {

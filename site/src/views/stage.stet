@@ -1,9 +1,14 @@
 // The scene. The backdrop has an <svg> to itself, so that it isn't painted again at every frame.
 import ../play
+import ../rules/vector { Vector, xy }
 import ./camera
 import ./landscape { Landscape, hills }
 import ./turbine_picture { TurbinePicture }
 import ./wyvern_picture { WyvernPicture }
+
+fn point_of(event: PointerEvent) -> Vector {
+  camera.point_under(xy(event.x, event.y), xy(event.width, event.height))
+}
 
 pub view Stage() {
   <svg viewBox={camera.view_box} preserveAspectRatio="xMidYMax meet" aria-hidden="true">
@@ -15,6 +20,12 @@ pub view Stage() {
     preserveAspectRatio="xMidYMax meet"
     role="img"
     aria-label="A wyvern and a wind turbine"
+    class.can-grab={play.can_grab}
+    class.holding={play.is_holding}
+    on.pointerdown={if event.button == 0 { play.press(event.id, point_of(event)) }}
+    on.pointermove={play.move(event.id, point_of(event))}
+    on.pointerup={play.release(event.id)}
+    on.pointercancel={play.cancel(event.id)}
   >
     <TurbinePicture turbine={play.world.turbine}/>
     <path fill="#173842" d={hills(x => -0.15 + 0.9 * (0.07 * x).sin().powi(2))}/>

@@ -1,0 +1,38 @@
+// Ways for page tests to read the drawing back, in the world's meters.
+import test_tabs { BrowserTab, css, open_tab }
+import ./rules/vector { Vector, xy }
+
+pub const scene = ".scene"
+
+// Twenty frames a second keep the long tests quick, and the world moves just the same.
+pub fn open_page() -> BrowserTab {
+  tab = open_tab("/")
+  tab.set_frame_rate(20)
+  tab
+}
+
+// The first two numbers in an attribute, such as a path's start or a transform's translation.
+pub fn first_point(tab: BrowserTab, selector: Str, attribute: Str) -> Vector {
+  text = tab.attribute(css(selector), attribute) else panic("{selector} has no {attribute}")
+  var spaced = ""
+  for c in text.chars {
+    spaced.push_char(if c.is_digit() or c is '.' | '-' { c } else { ' ' })
+  }
+
+  numbers = spaced.words().list().filter_map(word => word.to_float())
+  xy(numbers[0], numbers[1])
+}
+
+pub fn hub(tab: BrowserTab) -> Vector { first_point(tab, ".hub", "transform") }
+pub fn trunk(tab: BrowserTab) -> Vector { first_point(tab, ".trunk", "transform") }
+pub fn tail_tip(tab: BrowserTab) -> Vector { first_point(tab, ".spade", "transform") }
+
+// Where the paint starts on the blade that at first points up and to the right.
+pub fn blade_tip(tab: BrowserTab) -> Vector {
+  first_point(tab, ".blade + .blade:has(+ .blade) .tip", "d")
+}
+
+pub fn is_snoring(tab: BrowserTab) -> Bool { tab.count(css(".snore")) > 0 }
+pub fn is_holding(tab: BrowserTab) -> Bool { tab.count(css(".holding")) > 0 }
+
+pub fn point_at(tab: BrowserTab, point: Vector) { tab.point_at(css(scene), point.x, point.y) }

@@ -1,0 +1,124 @@
+import test_tabs { css, wait }
+import ./helpers {
+  blade_tip, hub, is_holding, is_snoring, open_page, point_at, scene, tail_tip, trunk,
+}
+import ./rules/vector { xy }
+
+with test_tabs
+
+test "a blade follows the pointer that drags it" {
+  tab = open_page()
+  point_at(tab, blade_tip(tab))
+  expect tab.count(css(".can-grab")) == 1
+  tab.pointer_down()
+  point_at(tab, xy(10.0, -22.0))
+
+  // The jerk sets the blade quivering, and that takes a while to die down.
+  wait(6s)
+  expect is_holding(tab) and (blade_tip(tab) - hub(tab)).angle().abs() < 0.05
+  tab.pointer_up()
+  expect not is_holding(tab)
+}
+
+test "pressing on the sky takes hold of nothing" {
+  tab = open_page()
+  point_at(tab, xy(15.0, -14.0))
+  tab.pointer_down()
+  expect tab.count(css(".can-grab")) == 0 and not is_holding(tab)
+}
+
+test "her tail can be dragged, and takes her with it" {
+  tab = open_page()
+  point_at(tab, tail_tip(tab))
+  tab.pointer_down()
+  point_at(tab, xy(17.0, -10.0))
+  wait(3s)
+  expect not is_snoring(tab) and tail_tip(tab).distance_to(xy(17.0, -10.0)) < 0.5
+  expect trunk(tab).x > 8.0
+}
+
+test "a second finger neither steals a hold nor ends it, but an interruption does" {
+  tab = open_page()
+  tip = tail_tip(tab)
+  tab.finger_down(css(scene), tip.x, tip.y)
+  tab.finger_down(css(scene), 0.0, -8.0, finger: 2)
+  tab.finger_move(css(scene), 10.0, -8.0, finger: 2)
+  tab.finger_up(finger: 2)
+  wait(500ms)
+  expect is_holding(tab) and tail_tip(tab).distance_to(tip) < 0.5
+  tab.cancel_touch()
+  expect not is_holding(tab)
+}
+
+test "the fling buttons and their keys turn the rotor the ways that they say" {
+  (label, key, direction) = each(("Fling forward", "f", 1.0), ("Fling back", "b", -1.0))
+  tab = open_page()
+  before = (blade_tip(tab) - hub(tab)).angle()
+  if each(true, false) { tab.click(label) } else { tab.press(key) }
+  wait(800ms)
+  expect direction * ((blade_tip(tab) - hub(tab)).angle() - before) > 0.3
+}
+
+test "a tug, a gust or a gale wakes her, when she'd otherwise have slept on" {
+  disturbance = each("", "Tug her tail", "Call a gust", "Wind")
+  tab = open_page()
+  match disturbance {
+    "" => {}
+    "Wind" => tab.type("Wind", "20")
+    else => tab.click(disturbance)
+  }
+
+  wait(2500ms)
+  expect is_snoring(tab) == (disturbance == "")
+}
+
+test "the slider names the wind" {
+  tab = open_page()
+  expect tab.texts(css(".wind")) == ["Breeze, 8 m/s"]
+  tab.type("Wind", "0")
+  expect tab.texts(css(".wind")) == ["Dead calm, 0 m/s"]
+  tab.type("Wind", "24")
+  expect tab.texts(css(".wind")) == ["Gale, 24 m/s"]
+}
+
+test "Pause freezes her in the middle of a fling, and disturbing her ends the pause" {
+  tab = open_page()
+  tab.click("Fling forward")
+  wait(500ms)
+  tab.click("Pause")
+  frozen = trunk(tab)
+  wait(1s)
+  expect trunk(tab) == frozen and tab.attribute("Pause", "aria-pressed") == "true"
+  tab.click("Tug her tail")
+  wait(300ms)
+  expect trunk(tab) != frozen and tab.attribute("Pause", "aria-pressed") == "false"
+}
+
+test "in slow motion, four seconds take her as far as one does at full speed" {
+  tab = open_page()
+  start = trunk(tab)
+  var places = List<Vector>()
+  for duration in [1s, 4s] {
+    tab.click("Start over")
+    tab.click("Fling forward")
+    wait(duration)
+    places.push(trunk(tab))
+    tab.click("Slow motion")
+  }
+
+  expect places[0].distance_to(places[1]) < 0.8 and places[0].distance_to(start) > 3.0
+}
+
+test "Start over puts her back to sleep, even in the middle of a drag" {
+  tab = open_page()
+  start = trunk(tab)
+  tab.type("Wind", "24")
+  point_at(tab, tail_tip(tab))
+  tab.pointer_down()
+  wait(3s)
+  tab.press_in("Start over", "enter")
+  point_at(tab, xy(15.0, -5.0))
+  wait(1s)
+  expect is_snoring(tab) and not is_holding(tab) and trunk(tab).distance_to(start) < 0.5
+  expect tab.value("Wind") == "8"
+}

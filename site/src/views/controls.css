@@ -1,0 +1,33 @@
+label { display: flex; justify-content: space-between; align-items: baseline; }
+.wind { font-variant-numeric: tabular-nums; color: var(--mist); }
+input { width: 100%; margin: 0.25rem 0 0.5rem; }
+
+.buttons { display: grid; grid-template-columns: 1fr 1fr; gap: 0.5rem; }
+.buttons button {
+  justify-content: start;
+  gap: 0.4rem;
+  min-height: 2.6rem;
+  padding: 0 0.55rem;
+  color: var(--cream);
+  background: #24305c;
+  border: 1px solid #3b4a82;
+  white-space: nowrap;
+  touch-action: manipulation;
+}
+.buttons button:hover { background: #2f3e75; }
+.buttons button:active { background: #3d4f92; }
+.buttons :global(svg) { color: var(--amber); }
+.buttons :global(kbd.shortcut) { margin-left: auto; opacity: 0.75; }
+
+.toolbar { position: absolute; top: 1.25rem; right: 1.25rem; display: flex; gap: 0.35rem; }
+.toolbar button { color: var(--cream); background: #10172f99; border: 0; border-radius: 2rem; }
+.toolbar button:hover { background: #10172fdd; }
+.toolbar button[aria-pressed="true"] { color: var(--night); background: var(--amber); }
+
+@media (hover: none) {
+  .buttons :global(kbd.shortcut) { display: none; }
+}
+
+@media (max-width: 50rem) {
+  .toolbar { top: 0.6rem; right: 0.6rem; }
+}

@@ -1,0 +1,92 @@
+// The buttons, the wind's slider and the keys that go with them.
+import icons { Icon }
+import widgets/shortcuts
+import ../play { Command }
+import ../rules/wind { WindSpeed }
+
+table label_of(command: Command) -> Str {
+  :fling_back    => "Fling back"
+  :fling_forward => "Fling forward"
+  :gust          => "Call a gust"
+  :tug           => "Tug her tail"
+  :pause         => "Pause"
+  :slow_motion   => "Slow motion"
+  :start_over    => "Start over"
+}
+
+table key_of(command: Command) -> Str {
+  :fling_back    => "b"
+  :fling_forward => "f"
+  :gust          => "g"
+  :tug           => "t"
+  :pause         => "p"
+  :slow_motion   => "s"
+  :start_over    => ""
+}
+
+pub const keyed_commands: List<shortcuts.Command<Command>> = Command.all.map(
+  command => shortcuts.Command { id: command, label: label_of(command), keys: key_of(command) }
+)
+
+table wind_name(speed: WindSpeed) -> Str {
+  0       => "Dead calm"
+  1..=3   => "Light air"
+  4..=10  => "Breeze"
+  11..=16 => "Strong wind"
+  else    => "Gale"
+}
+
+pub view Mischief() {
+  live setting = play.world.wind.setting
+
+  <section aria-label="Disturb her">
+    <label for="wind">
+      <h2>"Wind"</h2>
+      <span class="wind">"{wind_name(@setting)}, {@setting} m/s"</span>
+    </label>
+    <input
+      id="wind"
+      type="range"
+      aria-label="Wind"
+      min="0"
+      max="24"
+      value={@setting}
+      on.input={play.set_wind(value)}
+    />
+    <div class="buttons">
+      <Prod command={:fling_back}><Icon name={icons.rotate_ccw}/></Prod>
+      <Prod command={:fling_forward}><Icon name={icons.rotate_cw}/></Prod>
+      <Prod command={:gust}><Icon name={icons.wind}/></Prod>
+      <Prod command={:tug}><Icon name={icons.hand}/></Prod>
+    </div>
+  </section>
+}
+
+view Prod(command: Command, children: view()) {
+  <button
+    aria-label={label_of(command)}
+    aria-keyshortcuts={key_of(command)}
+    on.click={play.obey(command)}
+  >
+    children()
+    {label_of(command)}
+    <shortcuts.KeyCaps keys={key_of(command)}/>
+  </button>
+}
+
+pub view Toolbar() {
+  <div class="toolbar" role="group" aria-label="Playback">
+    <Tool command={:slow_motion} is_on={play.is_slow}><Icon name={icons.snail}/></Tool>
+    <Tool command={:pause} is_on={play.is_paused}>
+      <Icon name={if play.is_paused { icons.play } else { icons.pause }}/>
+    </Tool>
+    <Tool command={:start_over}><Icon name={icons.skip_back}/></Tool>
+  </div>
+}
+
+view Tool(command: Command, is_on: Bool? = none, children: view()) {
+  <button aria-label={label_of(command)} aria-pressed={is_on} on.click={play.obey(command)}>
+    children()
+    <span class="wide-only">{label_of(command)}</span>
+  </button>
+}
