@@ -1,6 +1,8 @@
 import widgets/shortcuts
 import ./play
+import ./rules/report
 import ./views/controls { Mischief, Toolbar, keyed_commands }
+import ./views/readings { Readings }
 import ./views/stage { Stage }
 
 view Page() {
@@ -20,9 +22,11 @@ view Page() {
         <p>"She only wants a nap."</p>
       </hgroup>
       <Toolbar/>
+      <p class="caption" role="status">{report.caption(play.world)}</p>
     </div>
     <aside>
       <Mischief/>
+      <Readings/>
     </aside>
   </main>
 }

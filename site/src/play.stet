@@ -1,5 +1,6 @@
 // The running world, and the controls that change it.
 import ./rules/hand { hold_at }
+import ./rules/report { History }
 import ./rules/vector { Vector }
 import ./rules/wind { WindSpeed }
 import ./rules/world { World, step_seconds }
@@ -9,6 +10,7 @@ const longest_frame = 0.1
 const slow_motion_rate = 0.25
 
 pub var world = World()
+pub var history = History()
 pub var is_paused = false
 pub var is_slow = false
 
@@ -38,6 +40,7 @@ fn advance(seconds: F64) {
   while @spare_seconds >= step_seconds {
     @spare_seconds -= step_seconds
     @world.step()
+    @history.observe(@world)
   }
 }
 
@@ -87,6 +90,7 @@ pub fn obey(command: Command) {
     :slow_motion => @is_slow = not @is_slow
     :start_over => {
       @world = World()
+      @history = History()
       @holding_pointer = none
     }
   }

@@ -1,0 +1,61 @@
+// What the page says about the world, in words and figures.
+import math { tau }
+import ./forecast { is_level }
+import ./rotor { Rotor }
+import ./world { World }
+
+pub fn rpm(rotor: Rotor) -> F64 { rotor.spin * 60.0 / tau }
+
+// The word goes by the rounded figure that's shown beside it, so that the two always agree.
+pub fn rotor_state(rotor: Rotor) -> Str {
+  shown = rpm(rotor).round()
+  if shown > 0.0 { "Turning" } else if shown < 0.0 { "Reversed" } else { "Stalled" }
+}
+
+pub fn caption(world: World) -> Str {
+  wyvern = world.wyvern
+  around = world.surroundings()
+  if around.tail_pull is not none {
+    return if wyvern.feet.is_touching() {
+      "That is her tail. She digs her claws in."
+    } else {
+      "She is not a kite."
+    }
+  }
+
+  match wyvern.activity {
+    :resting(_) if wyvern.is_asleep() => "She's fast asleep."
+    :resting(_) if wyvern.is_clinging() => "She clings on with both feet."
+    :resting(perch) if is_level(world.turbine.rotor, perch) => "This will do. Her eyelids droop…"
+    :resting(_) => "She waits for her perch to come level."
+    :clambering(_) => "She clambers toward a better perch."
+    :hanging(_) => "She hangs by one foot."
+    :falling(:torn_off) => "That was more than she could hold!"
+    :falling(:gave_up) => "Nothing in reach is level. She lets go."
+    :circling => "She circles back, eyeing the blades."
+    :landing(_) => "She's picked a perch, and swoops in."
+  }
+}
+
+// The chart shows this many samples, one for each tenth of a second.
+pub const history_size = 300
+const steps_per_sample = 12
+
+pub data Sample { rpm: F64, is_aboard: Bool }
+
+// The last half minute, oldest first.
+pub type History { pub readonly samples: List<Sample> = [], steps: Int = 0 }
+  claim @samples.size <= history_size
+
+pub fn History.new() -> History { History {} }
+
+// This is called once after each of the world's steps.
+pub fn History.observe(edit self, world: World) {
+  @steps = (@steps + 1) % steps_per_sample
+  if @steps != 1 { return }
+  if @samples.size == history_size { _ = @samples.remove(0) }
+  @samples.push(Sample {
+    rpm: rpm(world.turbine.rotor),
+    is_aboard: world.wyvern.feet.is_touching(),
+  })
+}
