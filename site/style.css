@@ -23,7 +23,7 @@ main {
   background: var(--night);
 }
 
-.stage { position: relative; overflow: hidden; user-select: none; -webkit-user-select: none; }
+.stage { container-type: inline-size; position: relative; overflow: hidden; user-select: none; -webkit-user-select: none; }
 
 hgroup { position: absolute; top: 1.25rem; left: 1.5rem; pointer-events: none; }
 hgroup p { margin: 0.3rem 0 0; font: italic 1.1rem var(--font-heading); color: #c9d2f2; }

@@ -1,4 +1,5 @@
 // The running world, and the controls that change it.
+import ./rules/choice { Prospect }
 import ./rules/hand { hold_at }
 import ./rules/report { History }
 import ./rules/vector { Vector }
@@ -13,6 +14,10 @@ pub var world = World()
 pub var history = History()
 pub var is_paused = false
 pub var is_slow = false
+pub var shows_thoughts = false
+
+// Her forecasts, while they're shown. They change too fast to read if they follow every frame.
+pub var prospects = List<Prospect>()
 
 // Time that has passed on the screen, but is less than a whole step.
 var spare_seconds = 0.0
@@ -41,6 +46,15 @@ fn advance(seconds: F64) {
     @spare_seconds -= step_seconds
     @world.step()
     @history.observe(@world)
+  }
+}
+
+task read_her_mind {
+  run while @shows_thoughts
+
+  loop {
+    @prospects = choice.prospects(@world.wyvern.outlook(@world.surroundings()))
+    await sleep(200ms)
   }
 }
 
@@ -78,7 +92,15 @@ pub fn cancel(pointer: Int) {
 
 pub fn set_wind(setting: WindSpeed) { @world.wind.setting = setting }
 
-pub type Command = fling_back | fling_forward | gust | tug | pause | slow_motion | start_over
+pub type Command =
+  | fling_back
+  | fling_forward
+  | gust
+  | tug
+  | thoughts
+  | pause
+  | slow_motion
+  | start_over
 
 pub fn obey(command: Command) {
   match command {
@@ -86,6 +108,7 @@ pub fn obey(command: Command) {
     :fling_forward => @world.hand.fling_rotor(1.0, @world.turbine)
     :gust => @world.wind.call_gust()
     :tug => @world.hand.tug_tail()
+    :thoughts => @shows_thoughts = not @shows_thoughts
     :pause => @is_paused = not @is_paused
     :slow_motion => @is_slow = not @is_slow
     :start_over => {

@@ -9,6 +9,7 @@ table label_of(command: Command) -> Str {
   :fling_forward => "Fling forward"
   :gust          => "Call a gust"
   :tug           => "Tug her tail"
+  :thoughts      => "Read her mind"
   :pause         => "Pause"
   :slow_motion   => "Slow motion"
   :start_over    => "Start over"
@@ -19,6 +20,7 @@ table key_of(command: Command) -> Str {
   :fling_forward => "f"
   :gust          => "g"
   :tug           => "t"
+  :thoughts      => "m"
   :pause         => "p"
   :slow_motion   => "s"
   :start_over    => ""
@@ -75,18 +77,29 @@ view Prod(command: Command, children: view()) {
 }
 
 pub view Toolbar() {
-  <div class="toolbar" role="group" aria-label="Playback">
+  <div class="toolbar" role="group" aria-label="Ways to watch">
+    <Tool command={:thoughts} is_on={play.shows_thoughts}><Icon name={icons.brain}/></Tool>
     <Tool command={:slow_motion} is_on={play.is_slow}><Icon name={icons.snail}/></Tool>
     <Tool command={:pause} is_on={play.is_paused}>
       <Icon name={if play.is_paused { icons.play } else { icons.pause }}/>
     </Tool>
     <Tool command={:start_over}><Icon name={icons.skip_back}/></Tool>
   </div>
+  if play.shows_thoughts {
+    <p class="explanation">
+      "Each perch in her reach shows how many seconds she thinks it would stay level."
+    </p>
+  }
 }
 
 view Tool(command: Command, is_on: Bool? = none, children: view()) {
-  <button aria-label={label_of(command)} aria-pressed={is_on} on.click={play.obey(command)}>
+  <button
+    aria-label={label_of(command)}
+    title={label_of(command)}
+    aria-pressed={is_on}
+    on.click={play.obey(command)}
+  >
     children()
-    <span class="wide-only">{label_of(command)}</span>
+    <span>{label_of(command)}</span>
   </button>
 }

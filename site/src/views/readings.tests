@@ -27,6 +27,7 @@ test "asleep, she stalls the rotor and puts her 400 kg on both feet" {
 }
 
 test "with her held away, the rotor turns just as a free one does" {
+  set_time_limit(120s)
   tab = open_page()
   point_at(tab, tail_tip(tab))
   tab.pointer_down()

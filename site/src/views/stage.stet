@@ -3,6 +3,7 @@ import ../play
 import ../rules/vector { Vector, xy }
 import ./camera
 import ./landscape { Landscape, hills }
+import ./thoughts { Forecasts, Goal }
 import ./turbine_picture { TurbinePicture }
 import ./wyvern_picture { WyvernPicture }
 
@@ -29,6 +30,12 @@ pub view Stage() {
   >
     <TurbinePicture turbine={play.world.turbine}/>
     <path fill="#173842" d={hills(x => -0.15 + 0.9 * (0.07 * x).sin().powi(2))}/>
+    if play.world.wyvern.activity.goal() is some(perch) {
+      <Goal perch={perch} turbine={play.world.turbine}/>
+    }
     <WyvernPicture figure={play.world.figure} wyvern={play.world.wyvern} wind={play.world.wind}/>
+    if play.shows_thoughts {
+      <Forecasts prospects={play.prospects} turbine={play.world.turbine}/>
+    }
   </svg>
 }

@@ -1,0 +1,37 @@
+import test_tabs { becomes_true, css, wait }
+import ../helpers { blade_tip, first_point, hub, open_page, point_at, trunk }
+
+with test_tabs
+
+test "her mind shows a forecast for each of the eleven perches in her reach" {
+  tab = open_page()
+  expect tab.count(css(".forecast")) == 0
+  tab.click("Read her mind")
+  expect tab.count(css(".forecast")) == 11
+
+  // The fourth is the one that she's asleep on, which won't move.
+  expect tab.texts(css(".forecast text"))[3] == "12+"
+  expect tab.texts(css(".forecast.best text")).all(text => text == "12+")
+  tab.press("m")
+  expect tab.count(css(".forecast")) == 0
+}
+
+test "while a blade is held still, she expects the level one to stay so, and no other" {
+  tab = open_page()
+  tab.click("Read her mind")
+  point_at(tab, blade_tip(tab))
+  tab.pointer_down()
+  wait(1s)
+  expect tab.texts(css(".forecast.best text")) == List.filled(7, "12+")
+  expect tab.texts(css(".forecast.hopeless text")) == List.filled(4, "0")
+}
+
+test "she lands on the perch that's ringed" {
+  tab = open_page()
+  expect tab.count(css(".goal")) == 0
+  for _ in 0..3 { tab.click("Tug her tail") }
+  expect becomes_true(20s, () => tab.has_text(css(".caption"), "swoops in"))
+  wait(1900ms)
+  expect first_point(tab, ".goal", "transform").distance_to(trunk(tab)) < 2.8
+  expect becomes_true(300ms, () => tab.has_text(css(".grip"), "Gripping"))
+}
