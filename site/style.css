@@ -30,14 +30,9 @@ hgroup p { margin: 0.3rem 0 0; font: italic 1.1rem var(--font-heading); color: #
 h1 { margin: 0; font: 600 clamp(1.3rem, 2.6vw, 2.6rem) / 1.05 var(--font-heading); color: var(--cream); }
 h2 { margin: 0; font: 600 1.15rem / 1.3 var(--font-heading); color: var(--cream); }
 
-.caption {
-  position: absolute;
-  inset: auto 0 2.6%;
-  margin: 0;
-  font: italic clamp(1rem, 1.9vw, 1.5rem) / 1.2 var(--font-heading);
-  text-align: center;
-  pointer-events: none;
-}
+.stage footer { position: absolute; inset: auto 0.5rem 1.2%; display: grid; place-content: center; min-height: 6.5%; pointer-events: none; }
+.stage footer p { margin: 0; font-size: clamp(0.7rem, 1.1vw, 0.875rem); color: #b5d3d6; text-align: center; }
+.stage footer .caption { font: italic clamp(1rem, 1.9vw, 1.5rem) / 1.2 var(--font-heading); color: var(--cream); }
 
 aside { padding: 0.25rem 1.25rem; overflow-y: auto; }
 aside > section { padding: 0.9rem 0; }

@@ -22,7 +22,12 @@ view Page() {
         <p>"She only wants a nap."</p>
       </hgroup>
       <Toolbar/>
-      <p class="caption" role="status">{report.caption(play.world)}</p>
+      <footer>
+        <p class="caption" role="status">{report.caption(play.world)}</p>
+        if play.shows_thoughts {
+          <p>"The numbers are how many seconds she expects each perch to stay level."</p>
+        }
+      </footer>
     </div>
     <aside>
       <Mischief/>

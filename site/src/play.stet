@@ -15,6 +15,7 @@ pub var history = History()
 pub var is_paused = false
 pub var is_slow = false
 pub var shows_thoughts = false
+pub var has_grabbed = false
 
 // Her forecasts, while they're shown. They change too fast to read if they follow every frame.
 pub var prospects = List<Prospect>()
@@ -71,6 +72,7 @@ pub fn press(pointer: Int, point: Vector) {
   @world.hand.grab(point, @world.turbine, @world.figure)
   if @world.hand.hold is none { return }
   @holding_pointer = pointer
+  @has_grabbed = true
   @is_paused = false
 }
 

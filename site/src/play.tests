@@ -122,3 +122,13 @@ test "Start over puts her back to sleep, even in the middle of a drag" {
   expect is_snoring(tab) and not is_holding(tab) and trunk(tab).distance_to(start) < 0.5
   expect tab.value("Wind") == "8"
 }
+
+test "the hints go once something has been grabbed, and don't come back" {
+  tab = open_page()
+  expect tab.texts(css(".hint text")) == ["tug her tail", "fling a blade"]
+  point_at(tab, blade_tip(tab))
+  tab.pointer_down()
+  tab.pointer_up()
+  tab.click("Start over")
+  expect is_snoring(tab) and tab.count(css(".hint")) == 0
+}

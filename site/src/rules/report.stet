@@ -12,6 +12,13 @@ pub fn rotor_state(rotor: Rotor) -> Str {
   if shown > 0.0 { "Turning" } else if shown < 0.0 { "Reversed" } else { "Stalled" }
 }
 
+pub const cottage_count = 10
+const kilowatts_per_cottage = 3.0
+
+pub fn lit_cottages(rotor: Rotor) -> Int {
+  (rotor.kilowatts() / kilowatts_per_cottage).floor().to_int_clamped(low: 0, high: cottage_count)
+}
+
 pub fn caption(world: World) -> Str {
   wyvern = world.wyvern
   around = world.surroundings()

@@ -28,23 +28,10 @@ input { width: 100%; margin: 0.25rem 0 0.5rem; }
   .buttons :global(kbd.shortcut) { display: none; }
 }
 
-.explanation {
-  position: absolute;
-  top: 3.9rem;
-  right: 1.25rem;
-  max-width: 17rem;
-  margin: 0;
-  padding: 0.4rem 0.7rem;
-  background: #10172fcc;
-  border-radius: 0.6rem;
-  pointer-events: none;
-}
-
 @container (max-width: 56rem) {
   .toolbar span { display: none; }
 }
 
 @container (max-width: 34rem) {
   .toolbar { top: 0.6rem; right: 0.6rem; flex-direction: column; }
-  .explanation { inset: auto 0.6rem 2.5rem; max-width: none; font-size: 0.8rem; }
 }

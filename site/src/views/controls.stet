@@ -85,11 +85,6 @@ pub view Toolbar() {
     </Tool>
     <Tool command={:start_over}><Icon name={icons.skip_back}/></Tool>
   </div>
-  if play.shows_thoughts {
-    <p class="explanation">
-      "Each perch in her reach shows how many seconds she thinks it would stay level."
-    </p>
-  }
 }
 
 view Tool(command: Command, is_on: Bool? = none, children: view()) {

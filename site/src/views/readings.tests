@@ -18,6 +18,8 @@ test "asleep, she stalls the rotor and puts her 400 kg on both feet" {
   expect tab.texts(css("dt")) == ["Stalled", "Power", "Tower sway"]
   expect tab.texts(css("dd")) == ["0 rpm", "0 kW", "{hub(tab).x.abs().to_fixed(1)} m"]
 
+  expect tab.count(css(".cottage")) == 10 and tab.count(css(".cottage.lit")) == 0
+
   // Her weight is 3.92 kN, and the breeze adds 0.4 kN sideways.
   expect tab.texts(css(".grip span")) == ["Gripping with both feet", "3.9 of 24 kN"]
   expect tab.attribute(css(".used"), "style") == "width: 16%;"
@@ -40,6 +42,7 @@ test "with her held away, the rotor turns just as a free one does" {
   // In 8 m/s that's 0.963 radians a second, which is 9.2 rpm and 13 kW.
   expect tab.texts(css(".speed > *")) == ["Turning", "9 rpm"]
   expect tab.texts(css(".power dd")) == ["13 kW"]
+  expect tab.count(css(".cottage.lit")) == 4
   expect tab.texts(css(".grip span")) == ["No feet on the turbine", "0.0 of 0 kN"]
   expect tab.attribute(css(".aboard"), "d") == ""
 

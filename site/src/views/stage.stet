@@ -1,10 +1,15 @@
 // The scene. The backdrop has an <svg> to itself, so that it isn't painted again at every frame.
 import ../play
+import ../rules/report { lit_cottages }
 import ../rules/vector { Vector, xy }
+import ../rules/world { World }
 import ./camera
-import ./landscape { Landscape, hills }
+import ./hints { Hints }
+import ./landscape { Landscape }
 import ./thoughts { Forecasts, Goal }
 import ./turbine_picture { TurbinePicture }
+import ./village { Village }
+import ./weather { Clouds, Meadow, Streaks }
 import ./wyvern_picture { WyvernPicture }
 
 fn point_of(event: PointerEvent) -> Vector {
@@ -28,14 +33,20 @@ pub view Stage() {
     on.pointerup={play.release(event.id)}
     on.pointercancel={play.cancel(event.id)}
   >
-    <TurbinePicture turbine={play.world.turbine}/>
-    <path fill="#173842" d={hills(x => -0.15 + 0.9 * (0.07 * x).sin().powi(2))}/>
-    if play.world.wyvern.activity.goal() is some(perch) {
-      <Goal perch={perch} turbine={play.world.turbine}/>
-    }
-    <WyvernPicture figure={play.world.figure} wyvern={play.world.wyvern} wind={play.world.wind}/>
-    if play.shows_thoughts {
-      <Forecasts prospects={play.prospects} turbine={play.world.turbine}/>
-    }
+    <Scene world={play.world}/>
   </svg>
+}
+
+view Scene(world: World) {
+  <Clouds wind={world.wind}/>
+  <Village lit_count={lit_cottages(world.turbine.rotor)}/>
+  <Streaks wind={world.wind}/>
+  <TurbinePicture turbine={world.turbine}/>
+  <Meadow wind={world.wind}/>
+  if world.wyvern.activity.goal() is some(perch) { <Goal perch={perch} turbine={world.turbine}/> }
+  <WyvernPicture figure={world.figure} wyvern={world.wyvern} wind={world.wind}/>
+  if play.shows_thoughts {
+    <Forecasts prospects={play.prospects} turbine={world.turbine}/>
+  }
+  if world.wyvern.is_asleep() and not play.has_grabbed { <Hints world={world}/> }
 }

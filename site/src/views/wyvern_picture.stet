@@ -18,7 +18,7 @@ pub view WyvernPicture(figure: Figure, wyvern: Wyvern, wind: Wind) {
     max(figure.flight, 0.3 * figure.alarm)
   }
 
-  live lift = 1.0 - 0.9 * @beat * (1.0 + figure.wingbeat.sin()) + 0.04 * @breath
+  live lift = 1.0 - 0.9 * @beat * (1.0 + (2.0 * figure.wingbeat.sin()).tanh()) + 0.04 * @breath
   live shiver = 0.0025 * wind.speed() * (17.0 * wind.seconds).sin()
 
   <g class="wyvern">
