@@ -25,7 +25,7 @@ main {
 
 .stage { container-type: inline-size; position: relative; overflow: hidden; user-select: none; -webkit-user-select: none; }
 
-hgroup { position: absolute; top: 1.25rem; left: 1.5rem; pointer-events: none; }
+hgroup { position: absolute; top: 1.25rem; left: 1.5rem; max-width: calc(100% - 11.5rem); pointer-events: none; }
 hgroup p { margin: 0.3rem 0 0; font: italic 1.1rem var(--font-heading); color: #c9d2f2; }
 h1 { margin: 0; font: 600 clamp(1.3rem, 2.6vw, 2.6rem) / 1.05 var(--font-heading); color: var(--cream); }
 h2 { margin: 0; font: 600 1.15rem / 1.3 var(--font-heading); color: var(--cream); }
@@ -38,10 +38,15 @@ aside { padding: 0.25rem 1.25rem; overflow-y: auto; }
 aside > section { padding: 0.9rem 0; }
 aside > section + section { border-top: 1px solid var(--rule); }
 
+.toasts { --toasts-inset: auto auto 5rem 1rem; }
+.toast { color: var(--teal); background: var(--night); border-color: var(--rule); }
+
 /* On an upright phone the scene stays in view, and the panel scrolls under it. */
 @media (max-width: 50rem) and (orientation: portrait) {
   main { grid-template: min(62dvh, 125vw) minmax(0, 1fr) / minmax(0, 1fr); }
   hgroup { top: 0.75rem; left: 1rem; }
   hgroup p { font-size: 0.95rem; }
   aside { padding-inline: 1rem; }
+  .toasts { --toasts-inset: auto 1rem 0.5rem 1rem; }
+.toast { color: var(--teal); background: var(--night); border-color: var(--rule); }
 }

@@ -1,6 +1,8 @@
 import widgets/shortcuts
+import widgets/toasts
 import ./play
 import ./rules/report
+import ./views/checklist { Checklist }
 import ./views/controls { Mischief, Toolbar, keyed_commands }
 import ./views/readings { Readings }
 import ./views/stage { Stage }
@@ -32,6 +34,8 @@ view Page() {
     <aside>
       <Mischief/>
       <Readings/>
+      <Checklist/>
     </aside>
+    <toasts.ToastList/>
   </main>
 }

@@ -18,3 +18,11 @@ test "she snores until a gust tips her perch" {
 }
 
 test "the page survives whatever is clicked" { open_tab("/").run_random_steps(40) }
+
+test "on a phone nothing runs off the side, and the tools keep clear of the title" {
+  tab = open_tab("/")
+  tab.resize(each(320, 390), 700)
+  expect not tab.overflows_horizontally(css("html"))
+    and not tab.overflows_horizontally(css("aside"))
+  expect not tab.bounding_box(css("hgroup")).overlaps(tab.bounding_box(css(".toolbar")))
+}

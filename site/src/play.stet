@@ -1,7 +1,9 @@
 // The running world, and the controls that change it.
+import widgets/toasts
 import ./rules/choice { Prospect }
 import ./rules/hand { hold_at }
 import ./rules/report { History }
+import ./rules/sights { Sight, Spotter }
 import ./rules/vector { Vector }
 import ./rules/wind { WindSpeed }
 import ./rules/world { World, step_seconds }
@@ -12,6 +14,11 @@ const slow_motion_rate = 0.25
 
 pub var world = World()
 pub var history = History()
+var spotter = Spotter()
+
+// Starting over doesn't forget these.
+pub var seen = Set<Sight>()
+
 pub var is_paused = false
 pub var is_slow = false
 pub var shows_thoughts = false
@@ -47,6 +54,16 @@ fn advance(seconds: F64) {
     @spare_seconds -= step_seconds
     @world.step()
     @history.observe(@world)
+    look_for_sights()
+  }
+}
+
+fn look_for_sights() {
+  @spotter.observe(@world)
+  for sight in Sight.all {
+    if @seen.has(sight) or not @spotter.sees(sight, @world) { continue }
+    @seen.add(sight)
+    toasts.show("Done: {sight.title}", kind: :success, duration: 3s)
   }
 }
 
@@ -116,6 +133,7 @@ pub fn obey(command: Command) {
     :start_over => {
       @world = World()
       @history = History()
+      @spotter = Spotter()
       @holding_pointer = none
     }
   }

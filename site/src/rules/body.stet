@@ -8,6 +8,9 @@ pub const weight = Vector { y: mass * 9.8 }
 pub const most_thrust = mass * 34.0
 const most_balancing_force = mass * 20.0
 
+// The most that the one leg that she stands on in a stride can push.
+const most_striding_push = mass * 27.0
+
 // She hauls herself upright no faster than this, in meters a second.
 const fastest_righting = 3.5
 
@@ -32,7 +35,7 @@ pub fn Motion.pushed(self, force: Vector, seconds: F64) -> Motion {
 }
 
 // How she's holding herself over a foothold. With no `upright`, she dangles like a pendulum.
-pub data Stance { foothold: Motion, leg_length: F64, upright: Vector? }
+pub data Stance { foothold: Motion, leg_length: F64, upright: Vector?, is_striding: Bool = false }
 
 // What her legs do to her body. They do the opposite to the turbine.
 pub fn Motion.leg_force(self, stance: Stance) -> Vector {
@@ -52,7 +55,11 @@ pub fn Motion.leg_force(self, stance: Stance) -> Vector {
     none => -(3.0 - 2.6 * max(outward.y, 0.0)) * swing
   }
 
-  outward * spring + around * (mass * turning).clamp(-most_balancing_force, most_balancing_force)
+  balancing = (mass * turning).clamp(-most_balancing_force, most_balancing_force)
+  force = outward * spring + around * balancing
+
+  // When a stride brings her foot up under her, her knee gives, and she doesn't kick herself off.
+  if stance.is_striding and spring > 0.0 { force.limited_to(most_striding_push) } else { force }
 }
 
 // The net force that steers her onto her circuit, and round it.

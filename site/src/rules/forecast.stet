@@ -27,6 +27,9 @@ pub const most_strides = 5
 // She can't catch a perch that's moving faster than this, in meters a second.
 pub const fastest_catch = 13.0
 
+// A held rotor that's slower than this, in radians a second, is only trembling.
+const tremble = 0.1
+
 // All that she knows when she chooses. `standing_on` is none while she's in the air.
 pub data Outlook { rotor: Rotor, wind: F64, is_rotor_held: Bool = false, standing_on: Perch? }
 
@@ -91,6 +94,7 @@ fn Outlook.ticked(self, rotor: Rotor, perch: Perch) -> Rotor {
 
 // She expects a rotor that's held to go on just as it is.
 fn Outlook.turned(self, rotor: Rotor, torque: F64, added_inertia: F64, seconds: F64) -> Rotor {
+  if @is_rotor_held and rotor.spin.abs() < tremble { return rotor }
   if @is_rotor_held {
     return Rotor { ..rotor, angle: rotor.angle + rotor.spin * seconds }
   }

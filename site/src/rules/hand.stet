@@ -42,6 +42,10 @@ pub type Hand {
 
 pub fn Hand.new() -> Hand { Hand {} }
 
+// This is measured from where the hub belongs. From where it is, the tower's sway would turn a held
+// rotor, and feed on itself.
+fn bearing(point: Vector) -> F64 { (point - xy(0.0, -tower_height)).angle() }
+
 // What a hand at `point` would take hold of. Her tail comes first, where it crosses something else.
 pub fn hold_at(point: Vector, turbine: Turbine, figure: Figure) -> Hold? {
   var options = List<(F64, Hold)>()
@@ -55,7 +59,7 @@ pub fn hold_at(point: Vector, turbine: Turbine, figure: Figure) -> Hold? {
 
   for meters in 1..=blade_length.to_int_clamped() {
     for blade in 0..blade_count {
-      angle_offset = (point - turbine.hub()).angle() - turbine.rotor.blade_angle(blade)
+      angle_offset = bearing(point) - turbine.rotor.blade_angle(blade)
       distance = turbine.blade_point(blade, F64(meters)).distance_to(point)
       options.push((distance, :blade(blade, angle_offset)))
     }
@@ -111,7 +115,7 @@ pub fn Hand.is_holding_rotor(self) -> Bool { @hold is some(:blade(_, _)) }
 // A held blade chases the hand, and the further behind it is, the faster it goes.
 fn Hand.dragged_spin(self, turbine: Turbine) -> F64? {
   some(:blade(blade, angle_offset)) = @hold else return none
-  lag = (@position - turbine.hub()).angle() - angle_offset - turbine.rotor.blade_angle(blade)
+  lag = bearing(@position) - angle_offset - turbine.rotor.blade_angle(blade)
   (5.0 * wrapped(lag)).clamp(-fastest_spin, fastest_spin)
 }
 
@@ -119,6 +123,9 @@ pub fn Hand.push(self, turbine: Turbine) -> Push {
   var push = Push {}
   if @dragged_spin(turbine) is some(spin) {
     push.torque = torque_toward(spin, turbine, most_torque)
+
+    // A hand on a blade steadies the tower too.
+    push.sideways = -3000.0 * turbine.tower.speed
   } else if @fling is some(fling) {
     push.torque = torque_toward(fling.spin, turbine, fling.torque)
   }

@@ -1,6 +1,8 @@
 import ./feet
+import ./perch
 import ./vector { heading }
 import ./world { World, film }
+import ./wyvern
 
 fn grab(edit world: World, point: Vector) { world.hand.grab(point, world.turbine, world.figure) }
 
@@ -98,4 +100,20 @@ test "she rides out the jolt of a gentle fling on both feet" {
   frames = film(edit world, 0.8)
   expect frames.any(frame => frame.wyvern.feet.force.length() > feet.grip_per_foot)
   expect frames.all(frame => frame.wyvern.feet.loads().size == 2)
+}
+
+test "a held rotor doesn't shake itself apart, even with her on a tip" {
+  var world = World()
+  world.wyvern = wyvern.Wyvern.asleep_on(perch.Perch { blade: 0, rung: 6 }, world.turbine)
+  _ = drag_blade(edit world, -0.4, 2.0)
+  expect not is_torn_off(film(edit world, 10.0))
+  expect film(edit world, 3.0).all(frame => frame.turbine.tower.speed.abs() < 0.5)
+}
+
+test "on a tip that's slowly lifted out of level, she hangs and then lets go of her own accord" {
+  var world = World()
+  world.wyvern = wyvern.Wyvern.asleep_on(perch.Perch { blade: 0, rung: 6 }, world.turbine)
+  frames = drag_blade(edit world, 0.7, 8.0) + film(edit world, 2.0)
+  expect frames.any(frame => frame.wyvern.activity == :falling(:gave_up))
+    and not is_torn_off(frames)
 }

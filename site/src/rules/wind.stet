@@ -4,6 +4,7 @@ import math { pi }
 pub type WindSpeed = Int where 0 <= it <= 24
 
 pub const breeze: WindSpeed = 8
+pub const gale: WindSpeed = 17
 
 const gust_seconds = 3.5
 

@@ -203,7 +203,7 @@ fn Wyvern.stance(self, turbine: Turbine) -> Stance? {
   }
 
   upright = if @activity is :hanging(_) { none } else { some(upright_on(to, turbine)) }
-  Stance { foothold, leg_length: @leg_length, upright }
+  Stance { foothold, leg_length: @leg_length, upright, is_striding: from != to }
 }
 
 // She leans with a gentle slope, but climbs a steep blade like a ladder.

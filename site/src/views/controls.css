@@ -33,5 +33,6 @@ input { width: 100%; margin: 0.25rem 0 0.5rem; }
 }
 
 @container (max-width: 34rem) {
-  .toolbar { top: 0.6rem; right: 0.6rem; flex-direction: column; }
+  .toolbar { top: 0.6rem; right: 0.6rem; gap: 0.2rem; }
+  .toolbar button { width: 2.25rem; min-width: 0; height: 2.25rem; min-height: 0; padding: 0; }
 }

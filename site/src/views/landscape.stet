@@ -22,8 +22,8 @@ pub view Landscape() {
   <rect x={-extent} y="-150" width={2.0 * extent} height="160" fill="url(#dusk)"/>
   <path class="stars" d={stars(700, 1.0)} stroke-width=".09" opacity=".6"/>
   <path class="stars" d={stars(130, 2.0)} stroke-width=".17"/>
-  <g transform="translate(16 -34)">
-    <circle r="2.1" fill="#243972"/>
+  <g transform="translate(15.5 -32.5)">
+    <circle r="2.1" fill="#263d76"/>
     <circle r="7" fill="url(#glow)" opacity=".3"/>
     <path class="moon" d="M.4 -2.1A2.14 2.14 0 1 1 -1.85 1.05A1.95 1.95 0 0 0 .4 -2.1Z"/>
   </g>

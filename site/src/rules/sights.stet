@@ -1,0 +1,63 @@
+// Things to try to see, and how each is recognized.
+import math { tau }
+import ./report { cottage_count, lit_cottages }
+import ./wind { gale }
+import ./world { World, step_seconds }
+
+pub table Sight | title: Str                           | tip: Str {
+  shaken_loose  | "Shake her loose"                    | "Flick a blade hard, or haul on her tail."
+  stalled       | "Let her stall the rotor"            | "Once she's off, leave her to land in a breeze."
+  reversed      | "Let her reverse it"                 | "Drop the wind while she's far out on a blade."
+  dangling      | "Hang her by one foot"               | "Raise the wind to 12 m/s while she's asleep."
+  tower_bent    | "Bend the tower 2.5 meters"          | "You can drag the tower itself."
+  full_circle   | "Turn a full circle with her aboard" | "Wheel the rotor round gently."
+  village_lit   | "Light the whole village"            | "Ten cottages need 30 kW."
+  gale_nap      | "Get her to sleep in a gale"         | "She'll need someone to hold the rotor still."
+}
+
+// Watches the world, and remembers as much of the past as it takes to recognize a sight.
+pub type Spotter {
+  // How far the rotor has turned since she last took hold of it.
+  carried_angle: F64 = 0.0,
+  // Whether the rotor was running when she came aboard, and no hand has helped her to slow it.
+  is_braking_alone: Bool = false,
+  // Whether a hand has moved the rotor or her tail since the rotor was last still.
+  is_meddled_with: Bool = false,
+}
+
+pub fn Spotter.new() -> Spotter { Spotter {} }
+
+// This is called once after each of the world's steps.
+pub fn Spotter.observe(edit self, world: World) {
+  spin = world.turbine.rotor.spin
+  if world.wyvern.feet.is_touching() {
+    @carried_angle += spin * step_seconds
+  } else {
+    @carried_angle = 0.0
+    @is_braking_alone = spin > 0.5
+  }
+
+  if world.hand.push(world.turbine).torque != 0.0 or world.surroundings().tail_pull is not none {
+    @is_meddled_with = true
+    @is_braking_alone = false
+  } else if spin.abs() < 0.05 {
+    @is_meddled_with = false
+  }
+}
+
+pub fn Spotter.sees(self, sight: Sight, world: World) -> Bool {
+  wyvern = world.wyvern
+  rotor = world.turbine.rotor
+  match sight {
+    :shaken_loose => wyvern.activity == :falling(:torn_off)
+    :stalled => @is_braking_alone and rotor.spin <= 0.0 and world.wind.setting >= 4
+    :reversed => not @is_meddled_with and rotor.spin < -0.3
+    :dangling => wyvern.activity is :hanging(perch)
+      and wyvern.body.position.y > world.turbine.position_of(perch).y + 1.5
+    :tower_bent => world.turbine.tower.offset.abs() >= 2.5
+    :full_circle => @carried_angle.abs() >= tau
+    :village_lit => lit_cottages(rotor) == cottage_count
+    :gale_nap =>
+      wyvern.is_asleep() and world.wind.steady > F64(gale) - 0.1 and world.hand.is_holding_rotor()
+  }
+}

@@ -1,0 +1,83 @@
+// Each of these follows a sight's own tip.
+import ./vector { heading, xy }
+import ./world { film }
+
+data Visit { world: World = World(), spotter: Spotter = Spotter(), seen: Set<Sight> = Set() }
+
+fn Visit.watch(edit self, seconds: F64) {
+  for frame in film(edit @world, seconds) {
+    @spotter.observe(frame)
+    for sight in Sight.all {
+      if @spotter.sees(sight, frame) { @seen.add(sight) }
+    }
+  }
+}
+
+// Takes a blade that she isn't on, turns the rotor through `angle`, and keeps hold of it.
+fn Visit.wheel(edit self, angle: F64, seconds: F64) {
+  turbine = @world.turbine
+  @world.hand.grab(turbine.blade_point(1, 9.0), turbine, @world.figure)
+  for i in 1..=100 {
+    toward = heading(turbine.rotor.blade_angle(1) + angle * F64(i) / 100.0)
+    @world.hand.move_to(turbine.hub() + toward * 9.0)
+    @watch(seconds / 100.0)
+  }
+}
+
+test "nothing is ticked off for a visitor who only watches her sleep" {
+  var visit = Visit {}
+  visit.watch(12.0)
+  expect visit.seen.is_empty()
+}
+
+test "hauled off, she lands and stalls the rotor, but the hauling isn't her reversing it" {
+  var visit = Visit {}
+  for _ in 0..3 { visit.world.hand.tug_tail() }
+  visit.watch(3.0)
+  expect visit.seen == Set.of([Sight.shaken_loose])
+  visit.watch(40.0)
+  expect visit.seen.has(:stalled)
+}
+
+test "dropping the wind lets her reverse the rotor" {
+  var visit = Visit {}
+  visit.world.wind.setting = 0
+  visit.watch(5.0)
+  expect visit.seen == Set.of([Sight.reversed])
+}
+
+test "a strong wind soon leaves her dangling" {
+  var visit = Visit {}
+  visit.world.wind.setting = each(12, 13, 14)
+  visit.watch(7.0)
+  expect visit.seen.has(:dangling)
+}
+
+test "the tower can be dragged far enough either way, but a small pull isn't enough" {
+  pull = each(-10.0, 2.0, 10.0)
+  var visit = Visit {}
+  visit.world.hand.grab(xy(0.0, -6.0), visit.world.turbine, visit.world.figure)
+  visit.world.hand.move_to(xy(pull, -6.0))
+  visit.watch(3.0)
+  expect visit.seen.has(:tower_bent) == (pull != 2.0)
+}
+
+test "wheeled round gently, she rides the whole way" {
+  var visit = Visit {}
+  visit.wheel(each(1.1, -1.1) * tau, each(8.0, 12.0))
+  expect visit.seen.has(:full_circle)
+}
+
+test "most of a circle isn't a full one" {
+  var visit = Visit {}
+  visit.wheel(0.9 * tau, 10.0)
+  expect visit.world.wyvern.feet.is_touching() and not visit.seen.has(:full_circle)
+}
+
+test "a gale lights the village, and she only sleeps in it if the rotor is held" {
+  is_held = each(true, false)
+  var visit = Visit {}
+  visit.world.wind.setting = 17
+  if is_held { visit.wheel(0.0, 10.0) } else { visit.watch(10.0) }
+  expect visit.seen.has(:gale_nap) == is_held and visit.seen.has(:village_lit) != is_held
+}

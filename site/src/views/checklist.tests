@@ -1,0 +1,25 @@
+import test_tabs { css, wait }
+import ../helpers { open_page }
+
+with test_tabs
+
+test "a sight is ticked off and announced once, and starting over doesn't forget it" {
+  tab = open_page()
+  expect tab.texts(css(".tally")) == ["0 of 8"]
+  for round in 0..2 {
+    tab.type("Wind", "0")
+    wait(3s)
+    expect tab.texts(css(".seen summary")) == ["Let her reverse it (done)"]
+    expect tab.is_visible("Done: Let her reverse it") == (round == 0)
+    tab.click("Start over")
+    wait(4s)
+    expect tab.texts(css(".tally")) == ["1 of 8"]
+  }
+}
+
+test "a tip stays hidden until it's asked for" {
+  tab = open_page()
+  expect not tab.is_visible("Ten cottages need 30 kW.")
+  tab.click(css("summary", text: "Light the whole village"))
+  expect tab.is_visible("Ten cottages need 30 kW.")
+}
