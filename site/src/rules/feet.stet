@@ -63,6 +63,7 @@ pub fn holding(left: Perch?, right: Perch?, force: Vector) -> Feet {
 pub fn Feet.loads(self) -> List<Load> {
   claim result.is_empty() == not @is_touching()
   claim every load in result { @left == load.perch or @right == load.perch }
+  claim result.size == (if @left is none { 0 } else { 1 }) + (if @right is none { 0 } else { 1 })
 
   match (@left, @right) {
     (some(left), some(right)) => [

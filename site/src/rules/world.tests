@@ -84,3 +84,64 @@ test "a perch that she expects to stay level does, if no gust comes" {
 
   expect checked > 10
 }
+
+type Across = Int where -60 <= it <= 60
+type Up = Int where -10 <= it <= 60
+
+type Mischief =
+  | set_wind(WindSpeed)
+  | gust
+  | fling(is_forward: Bool)
+  | tug
+  | grab_perch(Perch)
+  | grab_tail
+  | grab_tower
+  | drag(Across, Up)
+  | release
+
+fn World.suffer(edit self, mischief: Mischief) {
+  match mischief {
+    :set_wind(setting) => @wind.setting = setting
+    :gust => @wind.call_gust()
+    :fling(is_forward) => @hand.fling_rotor(if is_forward { 1.0 } else { -1.0 }, @turbine)
+    :tug => @hand.tug_tail()
+    :grab_perch(perch) => @hand.grab(@turbine.position_of(perch), @turbine, @figure)
+    :grab_tail => @hand.grab(@figure.tail.tip(), @turbine, @figure)
+    :grab_tower => @hand.grab(xy(0.0, -5.0), @turbine, @figure)
+    :drag(x, height) => @hand.move_to(xy(F64(x), -F64(height)))
+    :release => @hand.release(@turbine)
+  }
+}
+
+// Each of these is also false of a number that has become NaN.
+fn expect_no_harm(world: World) {
+  for load in world.wyvern.feet.loads() {
+    // A foot never holds a perch that her leg couldn't stretch to, or more than it can bear.
+    expect world.turbine.position_of(load.perch).distance_to(world.wyvern.body.position) < 4.5
+    expect load.force.length() <= 12000.0
+  }
+
+  expect world.wyvern.body.position.y < 0.0 and world.figure.tail.tip().length() < 200.0
+  expect world.turbine.rotor.spin.abs() < 7.0 and world.turbine.tower.offset.abs() < 7.0
+  expect world.turbine.blades.all(blade => blade.offset.abs() < 5.0)
+}
+
+test "whatever is done to her, nothing breaks, and she goes back to sleep in the end" (
+  script: List<(Mischief, u8)>,
+) {
+  set_time_limit(120s)
+  var world = World()
+  for (mischief, pause) in script {
+    world.suffer(mischief)
+    for frame in film(edit world, F64(pause) / 100.0) { expect_no_harm(frame) }
+  }
+
+  world.suffer(:release)
+  world.suffer(:set_wind(5))
+  var seconds = 0
+  while not world.wyvern.is_asleep() {
+    expect seconds < 90
+    for frame in film(edit world, 1.0) { expect_no_harm(frame) }
+    seconds += 1
+  }
+}

@@ -1,5 +1,6 @@
 // The wyvern as a whole: her mind decides where her feet go, and her feet carry her body.
 import ./body { Motion, Stance }
+import ./choice
 import ./feet { Feet }
 import ./forecast { Outlook, is_level, landing_seconds, stride_seconds }
 import ./mind { Activity }
@@ -79,6 +80,14 @@ pub fn Wyvern.outlook(self, around: Surroundings) -> Outlook {
 }
 
 pub fn Wyvern.advance(edit self, around: Surroundings, seconds: F64) {
+  // She has a foot on the turbine just when she's resting, clambering or hanging.
+  claim @feet.is_touching() == (@activity.base() is not none)
+
+  // Every stride and every landing that she begins is toward the perch that `pick` chose.
+  claim if @activity != old @activity and @activity.goal() is some(goal) {
+    choice.pick((old self).outlook(around))?.perch == goal
+  }
+
   @seconds += seconds
   @until_next_thought -= seconds
   if @activity is :resting(_) and @is_clinging() { @until_next_thought = steadying_seconds }
