@@ -1,7 +1,6 @@
 import widgets/shortcuts
 import widgets/toasts
 import ./play
-import ./rules/report
 import ./views/checklist { Checklist }
 import ./views/controls { Mischief, Toolbar, keyed_commands }
 import ./views/readings { Readings }
@@ -25,7 +24,7 @@ view Page() {
       </hgroup>
       <Toolbar/>
       <footer>
-        <p class="caption" role="status">{report.caption(play.world)}</p>
+        <p class="caption" role="status">{play.narrator.caption}</p>
         if play.shows_thoughts {
           <p>"The numbers are how many seconds she expects each perch to stay level."</p>
         }

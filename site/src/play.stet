@@ -2,7 +2,7 @@
 import widgets/toasts
 import ./rules/choice { Prospect }
 import ./rules/hand { hold_at }
-import ./rules/report { History }
+import ./rules/report { History, Narrator }
 import ./rules/sights { Sight, Spotter }
 import ./rules/vector { Vector }
 import ./rules/wind { WindSpeed }
@@ -14,6 +14,7 @@ const slow_motion_rate = 0.25
 
 pub var world = World()
 pub var history = History()
+pub var narrator = Narrator(World())
 var spotter = Spotter()
 
 // Starting over doesn't forget these.
@@ -54,6 +55,7 @@ fn advance(seconds: F64) {
     @spare_seconds -= step_seconds
     @world.step()
     @history.observe(@world)
+    @narrator.observe(@world)
     look_for_sights()
   }
 }
@@ -130,14 +132,17 @@ pub fn obey(command: Command) {
     :thoughts => @shows_thoughts = not @shows_thoughts
     :pause => @is_paused = not @is_paused
     :slow_motion => @is_slow = not @is_slow
-    :start_over => {
-      @world = World()
-      @history = History()
-      @spotter = Spotter()
-      @holding_pointer = none
-    }
+    :start_over => start_over()
   }
 
   // These would seem to do nothing if the world stayed paused.
   if command is :fling_back | :fling_forward | :gust | :tug { @is_paused = false }
+}
+
+fn start_over() {
+  @world = World()
+  @history = History()
+  @narrator = Narrator(@world)
+  @spotter = Spotter()
+  @holding_pointer = none
 }

@@ -2,7 +2,7 @@
 import math { tau }
 import ./forecast { is_level }
 import ./rotor { Rotor }
-import ./world { World }
+import ./world { World, step_seconds }
 
 pub fn rpm(rotor: Rotor) -> F64 { rotor.spin * 60.0 / tau }
 
@@ -19,7 +19,23 @@ pub fn lit_cottages(rotor: Rotor) -> Int {
   (rotor.kilowatts() / kilowatts_per_cottage).floor().to_int_clamped(low: 0, high: cottage_count)
 }
 
-pub fn caption(world: World) -> Str {
+// Keeps each caption up for long enough to be read.
+pub type Narrator { pub readonly caption: Text, seconds_left: F64 = 0.0 }
+
+pub fn Narrator.new(world: World) -> Narrator { Narrator { caption: describe(world) } }
+
+// This is called once after each of the world's steps. A fall is news that can't wait.
+pub fn Narrator.observe(edit self, world: World) {
+  @seconds_left -= step_seconds
+  is_falling = world.wyvern.activity is :falling(_)
+  latest = describe(world)
+  if latest != @caption and (@seconds_left <= 0.0 or is_falling) {
+    @caption = latest
+    @seconds_left = if is_falling { 2.2 } else { 0.7 }
+  }
+}
+
+fn describe(world: World) -> Str {
   wyvern = world.wyvern
   around = world.surroundings()
   if around.tail_pull is not none {

@@ -18,3 +18,17 @@ test "the history has ten samples a second, and forgets all but the last thirty 
       == Sample { rpm: rpm(then.turbine.rotor), is_aboard: then.wyvern.feet.is_touching() }
   }
 }
+
+test "no caption flashes past, unless a fall cuts it short" {
+  var world = World(), narrator = Narrator(World()), steps_shown = 1000
+  world.wind.setting = each(12, 20)
+  for frame in film(edit world, 60.0) {
+    before = copy narrator.caption
+    narrator.observe(frame)
+    steps_shown += 1
+    if frame.wyvern.activity is :falling(_) { expect narrator.caption == describe(frame) }
+    if narrator.caption == before { continue }
+    expect steps_shown >= 84 or frame.wyvern.activity is :falling(_)
+    steps_shown = 0
+  }
+}

@@ -67,6 +67,6 @@ test "the caption and the grip follow her through a gale" {
     and tab.has_text(css(".grip"), "of 12 kN")
   expect tab.attribute(css(".available"), "style") == "width: 50%;"
   expect becomes_true(5s, () => says(tab, "That was more than she could hold!"))
-  expect becomes_true(1s, () => says(tab, "She circles back, eyeing the blades."))
+  expect becomes_true(3s, () => says(tab, "She circles back, eyeing the blades."))
   expect becomes_true(20s, () => says(tab, "She's picked a perch, and swoops in."))
 }
