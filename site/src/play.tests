@@ -132,3 +132,14 @@ test "the hints go once something has been grabbed, and don't come back" {
   tab.click("Start over")
   expect is_snoring(tab) and tab.count(css(".hint")) == 0
 }
+
+test "a tap on her tail tugs it, but letting go of it after a while doesn't" {
+  is_tap = each(true, false)
+  tab = open_page()
+  point_at(tab, tail_tip(tab))
+  tab.pointer_down()
+  if not is_tap { wait(500ms) }
+  tab.pointer_up()
+  wait(700ms)
+  expect tab.has_text(css(".speed"), "Reversed") == is_tap
+}

@@ -23,6 +23,7 @@ const most_pull = 30000.0
 // A tug pulls this hard, and each one that comes before it's over adds as much again.
 const tug_pull = 10000.0
 const tug_seconds = 0.9
+const tap_seconds = 0.25
 
 // Each hold remembers how it was first taken, so that taking it jerks nothing.
 pub type Hold =
@@ -36,6 +37,7 @@ data Tug { pull: F64, seconds_left: F64 }
 pub type Hand {
   pub readonly hold: Hold? = none,
   pub readonly position: Vector = Vector {},
+  held_seconds: F64 = 0.0,
   fling: Fling? = none,
   tug: Tug? = none,
 }
@@ -77,17 +79,19 @@ pub fn hold_at(point: Vector, turbine: Turbine, figure: Figure) -> Hold? {
 pub fn Hand.grab(edit self, point: Vector, turbine: Turbine, figure: Figure) {
   @position = point
   @hold = hold_at(point, turbine, figure)
+  @held_seconds = 0.0
   if @is_holding_rotor() { @fling = none }
 }
 
 pub fn Hand.move_to(edit self, point: Vector) { @position = point }
 
-// A blade that's let go on the move is flung.
+// A blade that's let go on the move is flung, and a tap on her tail is a tug.
 pub fn Hand.release(edit self, turbine: Turbine) {
   if @dragged_spin(turbine) is some(spin) and spin.abs() > 0.5 {
     @fling = Fling { spin, torque: most_torque, seconds_left: 0.45 }
   }
 
+  if @hold is some(:tail(_, _)) and @held_seconds < tap_seconds { @tug_tail() }
   @drop()
 }
 
@@ -104,6 +108,7 @@ pub fn Hand.tug_tail(edit self) {
 }
 
 pub fn Hand.advance(edit self, seconds: F64) {
+  @held_seconds += seconds
   if edit @fling is some(fling) { fling.seconds_left -= seconds }
   if edit @tug is some(tug) { tug.seconds_left -= seconds }
   if @fling is some(fling) and fling.seconds_left <= 0.0 { @fling = none }
