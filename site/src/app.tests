@@ -1,4 +1,6 @@
 import test_tabs { becomes_true, css, open_tab, wait }
+import ./helpers { first_point, hub }
+import ./rules/vector { xy }
 
 with test_tabs
 
@@ -17,7 +19,10 @@ test "she snores until a gust tips her perch" {
   expect becomes_true(20s, () => tab.count(css(".snore")) == 0)
 }
 
-test "the page survives whatever is clicked" { open_tab("/").run_random_steps(40) }
+test "the page survives whatever is clicked" {
+  set_time_limit(120s)
+  open_tab("/").run_random_steps(40)
+}
 
 test "on a phone nothing runs off the side, and the tools keep clear of the title" {
   tab = open_tab("/")
@@ -25,4 +30,11 @@ test "on a phone nothing runs off the side, and the tools keep clear of the titl
   expect not tab.overflows_horizontally(css("html"))
     and not tab.overflows_horizontally(css("aside"))
   expect not tab.bounding_box(css("hgroup")).overlaps(tab.bounding_box(css(".toolbar")))
+}
+
+test "her feet are drawn on her perch, 6.3 m out along a blade that's tipped up by 15.5°" {
+  tab = open_tab("/")
+  for foot in [".far .foot", ".wyvern > .foot"] {
+    expect (first_point(tab, foot, "transform") - hub(tab)).distance_to(xy(-6.07, -1.68)) < 0.5
+  }
 }

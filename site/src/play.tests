@@ -143,3 +143,29 @@ test "a tap on her tail tugs it, but letting go of it after a while doesn't" {
   wait(700ms)
   expect tab.has_text(css(".speed"), "Reversed") == is_tap
 }
+
+test "a touch on her tail that's interrupted isn't a tug" {
+  tab = open_page()
+  tab.finger_down(css(scene), tail_tip(tab).x, tail_tip(tab).y)
+  tab.cancel_touch()
+  wait(700ms)
+  expect is_snoring(tab)
+}
+
+test "leaving the tab in the middle of a drag lets go" {
+  tab = open_page()
+  point_at(tab, tail_tip(tab))
+  tab.pointer_down()
+  expect is_holding(tab)
+  tab.hide()
+  tab.show()
+  expect not is_holding(tab)
+}
+
+test "only the main button takes hold of the tower, which is in the middle of the scene" {
+  tab = open_page()
+  tab.right_click(css(scene))
+  expect tab.count(css(".hint")) == 2
+  tab.click(css(scene))
+  expect tab.count(css(".hint")) == 0
+}

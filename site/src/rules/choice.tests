@@ -54,3 +54,10 @@ test "if her blade is held upright, or nearly, she crosses to one that's held le
   outlook = Outlook { ..on_left_blade(2, 6.0), rotor, is_rotor_held: true }
   expect picked(outlook) == Perch { blade: 1, rung: 0 }
 }
+
+test "from the air, her forecast starts from where the perch will be after a two-second landing" {
+  // The blade goes from 0.5° to 20.5° while she flies in.
+  rotor = Rotor { angle: (0.5).to_radians(), spin: (10.0).to_radians() }
+  outlook = Outlook { rotor, wind: 6.0, is_rotor_held: true, standing_on: none }
+  expect outlook.level_tenths(Perch { blade: 0, rung: 4 }) == 12
+}

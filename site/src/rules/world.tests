@@ -1,3 +1,4 @@
+import ./body
 import ./forecast
 import ./vector { xy }
 import ./wind { WindSpeed }
@@ -144,4 +145,30 @@ test "whatever is done to her, nothing breaks, and she goes back to sleep in the
     for frame in film(edit world, 1.0) { expect_no_harm(frame) }
     seconds += 1
   }
+}
+
+test "in a stride, her right foot goes ahead while her left holds, and then her left follows" {
+  var world = in_wind(0)
+  var footings = List<(Int?, Int?)>()
+  for frame in film(edit world, 4.5) {
+    footing = (frame.wyvern.feet.left?.rung, frame.wyvern.feet.right?.rung)
+    if footings.last() != footing { footings.push(footing) }
+  }
+
+  expect footings[..5]
+    == [(some(3), some(3)), (some(3), none), (some(3), some(2)), (none, some(2)), (some(2), none)]
+}
+
+test "if her perch isn't there when she comes to land, she goes round again" {
+  var world = World()
+  world.wyvern = Wyvern {
+    body: body.Motion {
+      position: world.turbine.position_of(Perch { blade: 0, rung: 3 }) - xy(0.0, 3.0),
+    },
+    activity: :landing(Perch { blade: 0, rung: 3 }),
+    seconds: forecast.landing_seconds,
+  }
+
+  world.step()
+  expect world.wyvern.activity == :circling
 }

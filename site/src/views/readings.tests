@@ -70,3 +70,12 @@ test "the caption and the grip follow her through a gale" {
   expect becomes_true(3s, () => says(tab, "She circles back, eyeing the blades."))
   expect becomes_true(20s, () => says(tab, "She's picked a perch, and swoops in."))
 }
+
+test "starting over wipes the chart" {
+  tab = open_page()
+  tab.click("Fling forward")
+  wait(2s)
+  tab.click("Start over")
+  wait(500ms)
+  expect trace_heights(tab).size <= 6 and says(tab, "She's fast asleep.")
+}

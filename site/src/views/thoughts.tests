@@ -1,5 +1,6 @@
 import test_tabs { becomes_true, css, wait }
 import ../helpers { blade_tip, first_point, hub, open_page, point_at, trunk }
+import ../rules/vector { xy }
 
 with test_tabs
 
@@ -12,6 +13,10 @@ test "her mind shows a forecast for each of the eleven perches in her reach" {
   // The fourth is the one that she's asleep on, which won't move.
   expect tab.texts(css(".forecast text"))[3] == "12+"
   expect tab.texts(css(".forecast.best text")).all(text => text == "12+")
+
+  // The last is 2.9 m out along the third blade, which is 75.5° below the horizontal.
+  last = first_point(tab, ".forecast:not(:has(+ .forecast))", "transform")
+  expect (last - hub(tab)).distance_to(xy(0.73, 2.81)) < 0.1
   tab.press("m")
   expect tab.count(css(".forecast")) == 0
 }
