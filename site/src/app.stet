@@ -1,5 +1,6 @@
 import widgets/shortcuts
 import widgets/toasts
+import widgets/tooltips
 import ./play
 import ./views/checklist { Checklist }
 import ./views/controls { Mischief, Toolbar, keyed_commands }
@@ -36,5 +37,6 @@ view Page() {
       <Checklist/>
     </aside>
     <toasts.ToastList/>
+    <tooltips.Tooltips/>
   </main>
 }

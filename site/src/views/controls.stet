@@ -90,7 +90,10 @@ pub view Toolbar() {
 view Tool(command: Command, is_on: Bool? = none, children: view()) {
   <button
     aria-label={label_of(command)}
-    title={label_of(command)}
+    data-tip={label_of(command)}
+    data-tip-keys={
+      if key_of(command).is_empty() { none } else { some(key_of(command).upper_ascii()) }
+    }
     aria-pressed={is_on}
     on.click={play.obey(command)}
   >
