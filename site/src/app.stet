@@ -27,7 +27,7 @@ view Page() {
       <footer>
         <p class="caption" role="status">{play.narrator.caption}</p>
         if play.shows_thoughts {
-          <p>"The numbers are how many seconds she expects each perch to stay level."</p>
+          <p>"Each perch shows the seconds she expects it to stay level."</p>
         }
       </footer>
     </div>

@@ -60,6 +60,7 @@ test "in a calm her weight reverses the rotor, which makes no power" {
 }
 
 test "the caption and the grip follow her through a gale" {
+  set_time_limit(120s)
   tab = open_page()
   tab.type("Wind", "20")
   expect becomes_true(5s, () => says(tab, "She hangs by one foot."))

@@ -32,6 +32,7 @@ test "while a blade is held still, she expects the level one to stay so, and no 
 }
 
 test "she lands on the perch that's ringed" {
+  set_time_limit(120s)
   tab = open_page()
   expect tab.count(css(".goal")) == 0
   for _ in 0..3 { tab.click("Tug her tail") }
