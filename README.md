@@ -26,8 +26,8 @@ These are proved for every input, with the claims in site/src/rules.
 1. **Each foot grips at most one perch.** The type `Feet` has no room for more, and each gripping
    foot puts one load on the turbine, at a perch that she's gripping.
 2. **She lets go when the force exceeds her grip,** which is 12 kN for each foot that's gripping.
-   She's never left holding more, and no smaller force tears her off. Working out the force is only
-   tested.
+   She's never left holding more, and her grip holds any smaller force that it's given. Working out
+   that force, and which feet she tries to grip with, are only tested.
 3. **She picks the reachable perch predicted to stay level longest.** Every stride and landing that
    she begins is toward that perch, and she never clambers off for one that's no better than her
    own. What's in reach, the forecast itself, and when she decides to move are only tested.
