@@ -172,3 +172,82 @@ test "if her perch isn't there when she comes to land, she goes round again" {
   world.step()
   expect world.wyvern.activity == :circling
 }
+
+// At 13 seconds, a second into her landing after a fling at 2.
+fn swooping_in() -> World {
+  var world = World()
+  _ = film(edit world, 2.0)
+  world.suffer(:fling(true))
+  _ = film(edit world, 11.0)
+  expect world.wyvern.activity is :landing(_)
+  world
+}
+
+// How fast each perch that she catches in the next `seconds` is moving as she takes hold.
+fn catch_speeds(edit world: World, seconds: F64) -> List<F64> {
+  var speeds = List<F64>()
+  for _ in 0..(seconds / step_seconds).round().to_int_clamped() {
+    was_flying = not world.wyvern.feet.is_touching()
+    spin = world.turbine.rotor.spin
+    world.step()
+    if was_flying and world.wyvern.feet.loads().first() is some(load) {
+      speeds.push(spin.abs() * load.perch.radius())
+    }
+  }
+
+  speeds
+}
+
+test "flung once, she lands at 14 seconds" {
+  var world = swooping_in()
+  expect catch_speeds(edit world, 0.9).is_empty()
+  expect catch_speeds(edit world, 0.1) is [speed] and speed.is_near(7.7, 0.1)
+}
+
+test "a second fling makes her miss, and she lands later" {
+  var world = swooping_in()
+  world.suffer(:fling(true))
+  expect catch_speeds(edit world, 1.0).is_empty()
+  expect world.wyvern.activity == :circling
+  expect catch_speeds(edit world, 15.0) is [speed] and speed <= 13.0
+}
+
+test "she catches a perch at exactly 13 m/s either way, and the turbine feels nothing of a miss" {
+  speed = each(13.0, -13.0, 13.001, -13.001)
+  perch = Perch { blade: 0, rung: 4 }
+  var world = World()
+  world.turbine.rotor.spin = speed / perch.radius()
+  expect world.turbine.rotor.spin * perch.radius() == speed
+  world.wyvern = Wyvern {
+    body: body.Motion {
+      position: world.turbine.position_of(perch) - xy(0.0, 1.9),
+      velocity: world.turbine.velocity_of(perch),
+    },
+    activity: :landing(perch),
+    seconds: forecast.landing_seconds,
+  }
+
+  var without_her = copy world
+  without_her.wyvern.activity = :circling
+  without_her.step()
+  world.step()
+  is_caught = speed.abs() == 13.0
+  expect world.wyvern.feet.is_touching() == is_caught
+  expect (world.turbine == without_her.turbine) != is_caught
+}
+
+test "in five minutes of strong wind she catches nothing too fast, and still lands and sleeps" {
+  set_time_limit(120s)
+  var world = in_wind(each(11, 12, 15, 16))
+  var has_landed = false, has_slept_since = false
+  for _ in 0..600 {
+    for speed in catch_speeds(edit world, 0.5) {
+      expect speed <= 13.0
+      has_landed = true
+    }
+
+    if has_landed and world.wyvern.is_asleep() { has_slept_since = true }
+  }
+
+  expect has_slept_since
+}

@@ -72,6 +72,26 @@ test "the caption and the grip follow her through a gale" {
   expect becomes_true(20s, () => says(tab, "She's picked a perch, and swoops in."))
 }
 
+test "when a fling spoils her landing, the caption says that she missed for two seconds" {
+  set_time_limit(120s)
+  tab = open_page()
+  wait(2s)
+  tab.click("Fling forward")
+  wait(11s)
+  expect says(tab, "She's picked a perch, and swoops in.")
+  tab.click("Fling forward")
+  wait(1100ms)
+  expect tab.has_text(css(".grip"), "No feet on the turbine")
+  expect says(tab, "Too fast! She missed her perch.")
+
+  // Not even a tug cuts it short.
+  tab.click("Tug her tail")
+  wait(1900ms)
+  expect says(tab, "Too fast! She missed her perch.")
+  wait(500ms)
+  expect says(tab, "She circles back, eyeing the blades.")
+}
+
 test "starting over wipes the chart" {
   tab = open_page()
   tab.click("Fling forward")
