@@ -88,6 +88,13 @@ pub fn Wyvern.advance(edit self, around: Surroundings, seconds: F64) {
     choice.pick((old self).outlook(around))?.perch == goal
   }
 
+  // From the air, no foot takes hold of a perch that the rotor is carrying faster than 13 m/s.
+  claim if old @activity.base() is none {
+    every load in @feet.loads() {
+      around.turbine.rotor.spin.abs() * load.perch.radius() <= 13.0
+    }
+  }
+
   @seconds += seconds
   @until_next_thought -= seconds
   if @activity is :resting(_) and @is_clinging() { @until_next_thought = steadying_seconds }
