@@ -35,6 +35,8 @@ These are proved for every input, with the claims in site/src/rules.
    foot on it, the turbine moves exactly as it would with no load. She has a foot on it just when
    she's resting, clambering or hanging. That her weight does act then, and that her body is within
    a leg's stretch of the perch, are only tested.
+5. **She never takes hold from the air of a perch that's moving faster than 13 m/s.** That she can
+   catch one at exactly 13, and what follows a miss, are only tested.
 
 Everything else is only tested: the motion of the rotor, blades and tower, her flight, the drawing,
 the readings and the controls. One test does random things to her, and checks that nothing flies
@@ -44,7 +46,9 @@ apart and that she's asleep again within 90 seconds of being left in a light bre
 
 - There are seven perches on each blade, and none on the hub or the tower. Both feet can share one.
 - A perch is *level* within 32°. It's *reachable* within five strides or, from the air, if it's
-  moving at 13 m/s or less.
+  moving at 13 m/s or less. That's the speed at which the rotor carries it, without any sway.
+- The 13 m/s applies when she picks a perch, and again when she takes hold. If it's faster by then
+  she misses it, circles and picks again, and the caption says so for about two seconds.
 - Her forecast covers up to 12 seconds of level time, and she'll wait three for that to begin. It
   counts her own weight, but can't foresee a gust or a hand. Of equal perches she takes the nearest,
   or from the air the one closest to the hub.
@@ -57,7 +61,7 @@ apart and that she's asleep again within 90 seconds of being left in a light bre
 ## The code
 
 - site/src/rules has the simulation, with no vars or views. Start at world.stet, which steps it 120
-  times a second. feet.stet and choice.stet hold the rules above.
+  times a second. feet.stet, choice.stet and wyvern.stet hold the rules above.
 - site/src/play.stet has the page's state and its frame loop, and site/src/views draws it.
 
 It uses Stet's look, icons, shortcuts, toasts and tooltips. It leaves out extra/zoomable and

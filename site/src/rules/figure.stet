@@ -49,7 +49,7 @@ pub fn Figure.follow(edit self, wyvern: Wyvern, around: Surroundings, seconds: F
   @turn += (@facing - @turn).clamp(-8.0 * seconds, 8.0 * seconds)
   @pitch += wrapped(@wanted_pitch(wyvern, around.turbine) - @pitch) * 9.0 * seconds
 
-  is_flying = wyvern.activity is :circling | :landing(_)
+  is_flying = wyvern.activity is :circling | :landing(_) | :missed
   is_alarmed =
     around.tail_pull is not none or wyvern.activity is :falling(:torn_off) or wyvern.is_clinging()
   @slump = mix(@slump, wyvern.drowsiness.powi(2), 6.0 * seconds)
@@ -66,7 +66,7 @@ pub fn Figure.follow(edit self, wyvern: Wyvern, around: Surroundings, seconds: F
 fn travel_of(wyvern: Wyvern, turbine: Turbine) -> Vector {
   match wyvern.activity {
     :clambering(stride) => turbine.position_of(stride.to) - turbine.position_of(stride.from)
-    :circling | :landing(_) => wyvern.body.velocity * 0.4
+    :circling | :landing(_) | :missed => wyvern.body.velocity * 0.4
     else => Vector {}
   }
 }
@@ -79,7 +79,7 @@ fn Figure.wanted_pitch(self, wyvern: Wyvern, turbine: Turbine) -> F64 {
     :hanging(perch) => (@position - turbine.position_of(perch)).angle() + pi / 2.0 - @facing
     :clambering(_) => 0.9 * climb
     :falling(_) => @pitch - 0.7 * @facing
-    :circling => 0.7 * climb
+    :circling | :missed => 0.7 * climb
     :landing(_) => mix(0.7 * climb, -0.6 * @facing, wyvern.seconds / 2.0)
   }
 }

@@ -15,6 +15,8 @@ pub type Activity =
   | falling(Parting)
   | circling
   | landing(Perch)
+  // Her perch was too fast to catch. This lasts for one step, and then she circles.
+  | missed
 
 // A perch isn't worth clambering to unless it will stay level for this long.
 const worthwhile_tenths = 12

@@ -24,14 +24,14 @@ pub type Narrator { pub readonly caption: Text, seconds_left: F64 = 0.0 }
 
 pub fn Narrator.new(world: World) -> Narrator { Narrator { caption: describe(world) } }
 
-// This is called once after each of the world's steps. A fall is news that can't wait.
+// This is called once after each of the world's steps. A fall or a miss is news that can't wait.
 pub fn Narrator.observe(edit self, world: World) {
   @seconds_left -= step_seconds
-  is_falling = world.wyvern.activity is :falling(_)
+  is_news = world.wyvern.activity is :falling(_) | :missed
   latest = describe(world)
-  if latest != @caption and (@seconds_left <= 0.0 or is_falling) {
+  if latest != @caption and (@seconds_left <= 0.0 or is_news) {
     @caption = latest
-    @seconds_left = if is_falling { 2.2 } else { 0.7 }
+    @seconds_left = if is_news { 2.2 } else { 0.7 }
   }
 }
 
@@ -57,6 +57,7 @@ fn describe(world: World) -> Str {
     :falling(:gave_up) => "Nothing in reach is level. She lets go."
     :circling => "She circles back, eyeing the blades."
     :landing(_) => "She's picked a perch, and swoops in."
+    :missed => "Too fast! She missed her perch."
   }
 }
 

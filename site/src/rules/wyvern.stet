@@ -139,10 +139,12 @@ fn Wyvern.next_activity(self, around: Surroundings) -> Activity {
     }
     :falling(_) if @seconds >= falling_seconds => :circling
     :landing(_) if around.tail_pull is not none => :circling
+    :landing(perch) if @seconds >= landing_seconds and not outlook.can_reach(perch) => :missed
     :landing(perch) if @seconds >= landing_seconds => {
       gap = @body.position.distance_to(around.turbine.position_of(perch))
       if gap <= grabbing_range { :resting(perch) } else { :circling }
     }
+    :missed => :circling
     else => @activity
   }
 }
@@ -171,7 +173,7 @@ fn Wyvern.relax_into_pose(edit self, seconds: F64) {
     :clambering(_) => (standing_leg_length, 0.7)
     :hanging(_) => (hanging_leg_length, 0.6)
     :falling(_) => (standing_leg_length, 0.4)
-    :circling | :landing(_) => (standing_leg_length, 1.0)
+    :circling | :landing(_) | :missed => (standing_leg_length, 1.0)
   }
 
   @leg_length = mix(@leg_length, leg_length, 4.0 * seconds)
@@ -230,7 +232,7 @@ fn upright_on(perch: Perch, turbine: Turbine) -> Vector {
 // Her wingbeats make up for `natural`, which is her weight and the wind, as far as they can.
 fn Wyvern.thrust(self, around: Surroundings, natural: Vector) -> Vector {
   wanted = match @activity {
-    :circling => @body.circling_force()
+    :circling | :missed => @body.circling_force()
     :landing(perch) => @landing_force(perch, around, max(landing_seconds - @seconds, 0.15))
     else => return Vector {}
   }
