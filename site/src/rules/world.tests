@@ -251,3 +251,47 @@ test "in five minutes of strong wind she catches nothing too fast, and still lan
 
   expect has_slept_since
 }
+
+test "a hand on her tail breaks off a landing, and she doesn't land while it's held" {
+  var world = swooping_in()
+  world.suffer(:grab_tail)
+  expect film(edit world, 20.0).all(frame => frame.wyvern.activity == :circling)
+}
+
+// At 4 seconds, in the middle of her first stride after a gust at 2.
+fn in_mid_stride() -> World {
+  var world = World()
+  _ = film(edit world, 2.0)
+  world.suffer(:gust)
+  _ = film(edit world, 2.0)
+  expect world.wyvern.activity is :clambering(_)
+  world
+}
+
+test "with her tail held she finishes her stride, and begins no other until it's free" {
+  var world = in_mid_stride()
+  stride = world.wyvern.activity
+  end = Perch { blade: 0, rung: 2 }
+  world.suffer(:grab_tail)
+  expect film(edit world, 0.45).all(frame => frame.wyvern.activity == stride)
+  _ = film(edit world, 0.05)
+  expect film(edit world, 4.5).all(frame => frame.wyvern.activity == :resting(end))
+
+  world.suffer(:release)
+  world.suffer(:set_wind(5))
+  expect film(edit world, 1.0)
+    .any(frame => frame.wyvern.activity is :clambering(next) and next.from == end)
+  expect film(edit world, 89.0).any(frame => frame.wyvern.is_asleep())
+}
+
+test "a tug or a tap keeps her from her next stride for as long as it lasts" {
+  var world = in_mid_stride()
+  _ = film(edit world, 0.45)
+  for mischief in each([Mischief.tug][..], [Mischief.grab_tail, :release][..]) {
+    world.suffer(mischief)
+  }
+
+  _ = film(edit world, 0.05)
+  expect film(edit world, 0.8).all(frame => frame.wyvern.activity is :resting(_))
+  expect film(edit world, 2.0).any(frame => frame.wyvern.activity is :clambering(_))
+}
