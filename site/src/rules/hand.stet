@@ -149,6 +149,9 @@ fn torque_toward(spin: F64, turbine: Turbine, limit: F64) -> F64 {
 
 // The force on her body, or none if nobody has her tail.
 pub fn Hand.tail_pull(self, body: Motion, figure: Figure) -> Vector? {
+  // A slack hold counts as having her tail, and so does a tug for as long as it lasts.
+  claim (result is not none) == (@hold is some(:tail(_, _)) or @tug is not none)
+
   some(:tail(_, slack)) = @hold else return @tug.map(tug => tug_direction(figure) * tug.pull)
   line = @position - body.position
   if line.length() <= slack { return Vector {} }

@@ -95,6 +95,16 @@ pub fn Wyvern.advance(edit self, around: Surroundings, seconds: F64) {
     }
   }
 
+  // While someone has her tail, she makes for no perch except by the stride that she was already
+  // in, and if she's in the air she stays there.
+  claim if around.tail_pull is not none and @activity.goal() is not none {
+    @activity is :clambering(_)
+      and @activity == old @activity
+      and identical(@seconds, old @seconds + seconds)
+  }
+
+  claim if around.tail_pull is not none and old @activity.base() is none { not @feet.is_touching() }
+
   @seconds += seconds
   @until_next_thought -= seconds
   if @activity is :resting(_) and @is_clinging() { @until_next_thought = steadying_seconds }
@@ -181,6 +191,10 @@ fn Wyvern.relax_into_pose(edit self, seconds: F64) {
 }
 
 fn Wyvern.move(edit self, around: Surroundings, seconds: F64) {
+  // Moving can tear her off, but otherwise she goes on with what she was doing.
+  claim @activity == :falling(:torn_off)
+    or (@activity == old @activity and identical(@seconds, old @seconds))
+
   air = xy(around.wind.speed(), 0.0) - @body.velocity
   natural = body.weight + wings.drag(air, @wing_openness)
   @take_the_strain(around.turbine)
