@@ -37,6 +37,9 @@ These are proved for every input, with the claims in site/src/rules.
    a leg's stretch of the perch, are only tested.
 5. **She never takes hold from the air of a perch that's moving faster than 13 m/s.** That she can
    catch one at exactly 13, and what follows a miss, are only tested.
+6. **While her tail is held or tugged, she begins no stride and no landing, and doesn't land.** That
+   she finishes the stride that she's in, and sets out again once she's free, are only tested. So is
+   the way from a pointer, a button or a key to her tail, and how long a tug lasts.
 
 Everything else is only tested: the motion of the rotor, blades and tower, her flight, the drawing,
 the readings and the controls. One test does random things to her, and checks that nothing flies
@@ -54,8 +57,11 @@ apart and that she's asleep again within 90 seconds of being left in a light bre
   or from the air the one closest to the hub.
 - If even the best perch would last under 1.2 seconds, she doesn't clamber. Once her own has tipped
   she hangs by one foot, and after 3.5 seconds of that she lets go.
-- She chooses nothing new while she's asleep or clinging on, and doesn't set out or land while her
-  tail is held. In the air she passes in front of the turbine, and never collides with it.
+- If her tail is held, she breaks off a landing, or finishes her stride and waits there on both feet.
+  Once it's free, she picks afresh from where she is. A tug, by button, key or tap, counts as holding
+  it for the 0.9 seconds that it lasts.
+- She chooses nothing new while she's asleep or clinging on. In the air she passes in front of the
+  turbine, and never collides with it.
 - The turbine is far springier than a real one, and faces you though the wind blows from the left.
 
 ## The code

@@ -136,19 +136,20 @@ fn Wyvern.doze(edit self, around: Surroundings, seconds: F64) {
 
 fn Wyvern.next_activity(self, around: Surroundings) -> Activity {
   outlook = @outlook(around)
-  is_thinking = @until_next_thought <= 0.0 and not @is_asleep() and around.tail_pull is none
+  is_tail_held = around.tail_pull is not none
+  is_thinking = @until_next_thought <= 0.0 and not @is_asleep() and not is_tail_held
   match @activity {
     :resting(here) if @is_hauling_herself_onto(here, around.turbine) => @activity
     :resting(here) if is_thinking => mind.from_standing(outlook, here)
     :hanging(here) if is_thinking => mind.from_hanging(outlook, here, @seconds)
     :circling if is_thinking => @if_she_can_land(mind.from_circling(outlook, @seconds), around)
-    :clambering(stride) if @seconds >= stride_seconds => if @is_clinging() {
+    :clambering(stride) if @seconds >= stride_seconds => if @is_clinging() or is_tail_held {
       :resting(stride.to)
     } else {
       mind.from_standing(outlook, stride.to)
     }
     :falling(_) if @seconds >= falling_seconds => :circling
-    :landing(_) if around.tail_pull is not none => :circling
+    :landing(_) if is_tail_held => :circling
     :landing(perch) if @seconds >= landing_seconds and not outlook.can_reach(perch) => :missed
     :landing(perch) if @seconds >= landing_seconds => {
       gap = @body.position.distance_to(around.turbine.position_of(perch))
