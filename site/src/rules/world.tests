@@ -295,3 +295,41 @@ test "a tug or a tap keeps her from her next stride for as long as it lasts" {
   expect film(edit world, 0.8).all(frame => frame.wyvern.activity is :resting(_))
   expect film(edit world, 2.0).any(frame => frame.wyvern.activity is :clambering(_))
 }
+
+// How many seconds the longest unbroken hang in these frames lasts.
+fn longest_hang(frames: [World]) -> F64 {
+  var steps = 0, longest = 0
+  for frame in frames {
+    steps = if frame.wyvern.activity is :hanging(_) { steps + 1 } else { 0 }
+    longest = max(longest, steps)
+  }
+
+  F64(longest) * step_seconds
+}
+
+test "with her tail held in a hang, she still hauls herself back onto both feet" {
+  var world = in_wind(13)
+  var frames = film(edit world, 5.0)
+  :hanging(perch) = world.wyvern.activity else panic("she isn't hanging")
+  world.suffer(:grab_tail)
+  frames.append(film(edit world, 2.1))
+  expect world.wyvern.feet.left == perch and world.wyvern.feet.right == perch
+  frames.append(film(edit world, 57.9))
+  expect longest_hang(frames) < 4.0
+}
+
+test "with nothing level in reach, she lets go at the same moment whether or not her tail is held" {
+  var alone = in_wind(0)
+  alone.wind.steady = 0.0
+  alone.turbine.rotor.angle = pi / 2.0
+  alone.wyvern = Wyvern.asleep_on(Perch { blade: 0, rung: 6 }, alone.turbine)
+  start = film(edit alone, 3.0)
+  var held = copy alone
+  held.suffer(:grab_tail)
+  expect held.surroundings().tail_pull is not none
+
+  frames = start + film(edit held, 3.0)
+  expect 3.5 <= longest_hang(frames) < 4.0
+  expect longest_hang(frames) == longest_hang(start + film(edit alone, 3.0))
+  expect frames.any(frame => frame.wyvern.activity == :falling(:gave_up))
+}
