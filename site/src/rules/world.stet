@@ -16,6 +16,8 @@ pub data World { wind: Wind, turbine: Turbine, wyvern: Wyvern, figure: Figure, h
 // She starts asleep where her weight holds the rotor still, on a blade that the first gust will
 // tip.
 pub fn World.new() -> World {
+  claim result.wyvern.will_think_in_time()
+
   turbine = Turbine {
     rotor: Rotor { angle: pi + 0.27 },
     tower: Bend { offset: -0.4 },
@@ -43,6 +45,11 @@ pub fn World.step(edit self) {
       @turbine,
       (old @turbine).advanced(@wind.speed(), [], @hand.push(old @turbine), step_seconds),
     )
+  }
+
+  // No hang lasts 4 seconds. A new world meets the condition, and every step keeps it.
+  claim if (old @wyvern).will_think_in_time() {
+    @wyvern.will_think_in_time() and (@wyvern.activity is not :hanging(_) or @wyvern.seconds < 4.0)
   }
 
   @wind.advance(step_seconds)

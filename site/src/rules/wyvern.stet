@@ -67,6 +67,14 @@ pub fn Wyvern.is_asleep(self) -> Bool { @drowsiness >= 1.0 }
 
 pub fn Wyvern.is_clinging(self) -> Bool { @feet.force.length() > clinging_force }
 
+// Her next thought is never far off, and in a hang it's due before 3.9 seconds are up. The wait for
+// it counts one and a half times, so that each step gains more than rounding can lose.
+pub spec fn Wyvern.will_think_in_time(self) -> Bool {
+  0.0 <= @until_next_thought <= steadying_seconds
+    and (@activity is not :hanging(_)
+      or (0.0 <= @seconds and @seconds + 1.5 * @until_next_thought <= 3.9))
+}
+
 // How far through a stride she is, from 0 to 1.
 pub fn Wyvern.stride_share(self) -> F64 { min(@seconds / stride_seconds, 1.0) }
 
@@ -105,8 +113,17 @@ pub fn Wyvern.advance(edit self, around: Surroundings, seconds: F64) {
 
   claim if around.tail_pull is not none and old @activity.base() is none { not @feet.is_touching() }
 
+  // Her clock runs for the whole of a hang, and nothing puts off the thought that ends it.
+  claim if old @activity is :hanging(_) and @activity is :hanging(_) {
+    identical(@seconds, old @seconds + seconds)
+  }
+
+  spec was_in_time = 0.001 <= seconds <= 0.1 and (old self).will_think_in_time()
+  claim if was_in_time { @will_think_in_time() }
+
   @seconds += seconds
   @until_next_thought -= seconds
+  prove if was_in_time and @activity is :hanging(_) { @seconds + 1.5 * @until_next_thought <= 3.9 }
   if @activity is :resting(_) and @is_clinging() { @until_next_thought = steadying_seconds }
   @doze(around, seconds)
   @begin(@next_activity(around))
@@ -193,6 +210,7 @@ fn Wyvern.relax_into_pose(edit self, seconds: F64) {
 
 fn Wyvern.move(edit self, around: Surroundings, seconds: F64) {
   // Moving can tear her off, but otherwise she goes on with what she was doing.
+  claim identical(@until_next_thought, old @until_next_thought)
   claim @activity == :falling(:torn_off)
     or (@activity == old @activity and identical(@seconds, old @seconds))
 
