@@ -40,6 +40,9 @@ These are proved for every input, with the claims in site/src/rules.
 6. **While her tail is held or tugged, she begins no stride and no landing, and doesn't land.** That
    she finishes the stride that she's in, and sets out again once she's free, are only tested. So is
    the way from a pointer, a button or a key to her tail, and how long a tug lasts.
+7. **No hang by one foot lasts 4 seconds, whatever is done to her.** Those are her own seconds,
+   which slow motion and a pause stretch. How and when she ends a hang within that time is only
+   tested.
 
 Everything else is only tested: the motion of the rotor, blades and tower, her flight, the drawing,
 the readings and the controls. One test does random things to her, and checks that nothing flies
@@ -56,10 +59,12 @@ apart and that she's asleep again within 90 seconds of being left in a light bre
   counts her own weight, but can't foresee a gust or a hand. Of equal perches she takes the nearest,
   or from the air the one closest to the hub.
 - If even the best perch would last under 1.2 seconds, she doesn't clamber. Once her own has tipped
-  she hangs by one foot, and after 3.5 seconds of that she lets go.
-- If her tail is held, she breaks off a landing, or finishes her stride and waits there on both feet.
-  Once it's free, she picks afresh from where she is. A tug, by button, key or tap, counts as holding
-  it for the 0.9 seconds that it lasts.
+  she hangs by one foot. If a perch in reach becomes worth having, she hauls herself back onto both
+  feet on her own perch. Otherwise she lets go after 3.5 seconds and a moment to think. A hand on
+  her tail doesn't lengthen a hang, and too much force tears her off at any moment.
+- If her tail is held, she breaks off a landing, or finishes her stride and waits there on both
+  feet. Once it's free, she picks afresh from where she is. A tug, by button, key or tap, counts as
+  holding it for the 0.9 seconds that it lasts.
 - She chooses nothing new while she's asleep or clinging on. In the air she passes in front of the
   turbine, and never collides with it.
 - The turbine is far springier than a real one, and faces you though the wind blows from the left.
@@ -67,7 +72,7 @@ apart and that she's asleep again within 90 seconds of being left in a light bre
 ## The code
 
 - site/src/rules has the simulation, with no vars or views. Start at world.stet, which steps it 120
-  times a second. feet.stet, choice.stet and wyvern.stet hold the rules above.
+  times a second. The rules above are there and in wyvern.stet, feet.stet and choice.stet.
 - site/src/play.stet has the page's state and its frame loop, and site/src/views draws it.
 
 It uses Stet's look, icons, shortcuts, toasts and tooltips. It leaves out extra/zoomable and

@@ -154,12 +154,13 @@ fn Wyvern.doze(edit self, around: Surroundings, seconds: F64) {
 fn Wyvern.next_activity(self, around: Surroundings) -> Activity {
   outlook = @outlook(around)
   is_tail_held = around.tail_pull is not none
-  is_thinking = @until_next_thought <= 0.0 and not @is_asleep() and not is_tail_held
+  is_thinking = @until_next_thought <= 0.0 and not @is_asleep()
+  is_free_to_go = is_thinking and not is_tail_held
   match @activity {
     :resting(here) if @is_hauling_herself_onto(here, around.turbine) => @activity
-    :resting(here) if is_thinking => mind.from_standing(outlook, here)
+    :resting(here) if is_free_to_go => mind.from_standing(outlook, here)
     :hanging(here) if is_thinking => mind.from_hanging(outlook, here, @seconds)
-    :circling if is_thinking => @if_she_can_land(mind.from_circling(outlook, @seconds), around)
+    :circling if is_free_to_go => @if_she_can_land(mind.from_circling(outlook, @seconds), around)
     :clambering(stride) if @seconds >= stride_seconds => if @is_clinging() or is_tail_held {
       :resting(stride.to)
     } else {
