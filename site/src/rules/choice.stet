@@ -41,6 +41,18 @@ pub fn pick(outlook: Outlook) -> Prospect? {
     best.perch == here or best.level_tenths > outlook.level_tenths(here)
   }
 
+  // Of equal perches she takes the nearest, or from the air the one closest to the hub.
+  claim if result is some(best) {
+    every perch: Perch {
+      if outlook.can_reach(perch) and outlook.level_tenths(perch) == best.level_tenths {
+        match outlook.standing_on {
+          some(here) => here.strides_to(best.perch) <= here.strides_to(perch)
+          none => best.perch.rung <= perch.rung
+        }
+      }
+    }
+  }
+
   prospects(outlook).max_by(prospect => (prospect.level_tenths, -effort(outlook, prospect.perch)))
 }
 

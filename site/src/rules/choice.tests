@@ -61,3 +61,26 @@ test "from the air, her forecast starts from where the perch will be after a two
   outlook = Outlook { rotor, wind: 6.0, is_rotor_held: true, standing_on: none }
   expect outlook.level_tenths(Perch { blade: 0, rung: 4 }) == 12
 }
+
+test "of equal perches she takes the nearest, or from the air the one closest to the hub" {
+  // The second blade is held level, so all of its perches are as good as can be.
+  held = Outlook {
+    rotor: Rotor { angle: pi / 3.0 },
+    wind: 6.0,
+    is_rotor_held: true,
+    standing_on: none,
+  }
+
+  expect prospects(held).count(prospect => prospect.level_tenths == horizon_tenths) == 7
+  expect picked(held) == Perch { blade: 1, rung: 0 }
+
+  here = Perch { blade: 1, rung: each(0..7) }
+  expect picked(Outlook { ..held, standing_on: here }) == here
+}
+
+test "on foot, the nearer of two equal perches wins though it's farther from the hub" {
+  outlook = on_left_blade(3, 4.0)
+  best = prospects(outlook).filter(prospect => prospect.level_tenths == horizon_tenths)
+  expect best.map(prospect => prospect.perch.rung) == [0, 1]
+  expect picked(outlook) == Perch { blade: 0, rung: 1 }
+}
