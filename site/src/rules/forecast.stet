@@ -33,9 +33,17 @@ const tremble = 0.1
 // All that she knows when she chooses. `standing_on` is none while she's in the air.
 pub data Outlook { rotor: Rotor, wind: F64, is_rotor_held: Bool = false, standing_on: Perch? }
 
-pub fn is_level(rotor: Rotor, perch: Perch) -> Bool { rotor.tilt(perch.blade).abs() <= level_tilt }
+pub fn is_level(rotor: Rotor, perch: Perch) -> Bool {
+  claim result == (rotor.tilt(perch.blade).abs() <= 32.0 * pi / 180.0)
+
+  rotor.tilt(perch.blade).abs() <= level_tilt
+}
 
 pub fn Outlook.can_reach(self, perch: Perch) -> Bool {
+  // The limits are written out, so that a slip in a constant can't change the claims too.
+  claim if @standing_on is some(here) { result == (here.strides_to(perch) <= 5) }
+  claim if @standing_on is none { result == (@rotor.spin.abs() * perch.radius() <= 13.0) }
+
   match @standing_on {
     some(here) => here.strides_to(perch) <= most_strides
     none => @rotor.spin.abs() * perch.radius() <= fastest_catch

@@ -16,11 +16,25 @@ pub const all_perches: List<Perch> = List.filled_by(blade_count * rung_count, i 
 })
 
 // How far it is from the hub, in meters.
-pub fn Perch.radius(self) -> F64 { 1.2 + 1.7 * F64(@rung) }
+pub fn Perch.radius(self) -> F64 {
+  claim (result - [1.2, 2.9, 4.6, 6.3, 8.0, 9.7, 11.4][@rung]).abs() <= 1e-9
+
+  1.2 + 1.7 * F64(@rung)
+}
+
+// One stride takes her to the next perch along a blade, or between two blades' innermost perches.
+pub spec fn are_neighbors(a: Perch, b: Perch) -> Bool {
+  if a.blade == b.blade {
+    a.rung == b.rung + 1 or b.rung == a.rung + 1
+  } else {
+    a.rung == 0 and b.rung == 0
+  }
+}
 
 // To change blades she has to go by way of their innermost perches.
 pub fn Perch.strides_to(self, goal: Perch) -> Int {
   claim result >= 0 and (result == 0) == (self == goal)
+  claim (result == 1) == are_neighbors(self, goal)
 
   if @blade == goal.blade { (@rung - goal.rung).abs() } else { @rung + 1 + goal.rung }
 }
@@ -40,6 +54,14 @@ pub fn Perch.toward(self, goal: Perch) -> Perch {
   } else {
     Perch { blade: goal.blade, rung: 0 }
   }
+}
+
+// `toward` gets her there in `strides_to` strides, and no way is shorter, since no stride saves
+// more than one.
+pub proof fn there_is_no_shortcut(here: Perch, next: Perch, goal: Perch) {
+  require are_neighbors(here, next)
+
+  claim next.strides_to(goal) >= here.strides_to(goal) - 1
 }
 
 expect Perch { blade: 0, rung: 2 }.strides_to(Perch { blade: 0, rung: 5 }) == 3
