@@ -52,18 +52,49 @@ pub fn Outlook.can_reach(self, perch: Perch) -> Bool {
 
 // How long the perch would stay level once she's on it, in tenths of a second.
 pub fn Outlook.level_tenths(self, perch: Perch) -> Int {
+  claim 0 <= result <= 120
+
+  // It's the length of the first level spell that begins within three seconds of her arrival.
+  claim any wait in 0..=30 {
+    (every tenths in 0..wait { not @is_level_after(perch, tenths) })
+      and (wait == 30 or @is_level_after(perch, wait))
+      and (every tenths in wait..wait + result { @is_level_after(perch, tenths) })
+      and (result == 120 or not @is_level_after(perch, wait + result))
+  }
+
   var rotor = @rotor_on_arrival(perch)
-  for _ in 0..patience_tenths {
+  spec var waited = 0
+  for i in 0..patience_tenths {
+    invariant waited == i and identical(rotor, @rotor_after(perch, waited))
+    invariant every t in 0..waited { not @is_level_after(perch, t) }
+
     if is_level(rotor, perch) { break }
     rotor = @ticked(rotor, perch)
+    spec waited += 1
   }
 
   for tenths in 0..horizon_tenths {
+    invariant identical(rotor, @rotor_after(perch, waited + tenths))
+    invariant every t in waited..waited + tenths { @is_level_after(perch, t) }
+
     if not is_level(rotor, perch) { return tenths }
     rotor = @ticked(rotor, perch)
   }
 
   horizon_tenths
+}
+
+// The rotor as she imagines it, once she has been on `perch` for this many tenths of a second.
+spec fn Outlook.rotor_after(self, perch: Perch, tenths: Int) -> Rotor {
+  if tenths <= 0 {
+    @rotor_on_arrival(perch)
+  } else {
+    @ticked(@rotor_after(perch, tenths - 1), perch)
+  }
+}
+
+spec fn Outlook.is_level_after(self, perch: Perch, tenths: Int) -> Bool {
+  is_level(@rotor_after(perch, tenths), perch)
 }
 
 // Her weight goes with her along the way, and counts for nothing while she's flying.
