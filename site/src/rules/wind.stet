@@ -42,10 +42,15 @@ fn swell(age: F64) -> F64 {
 pub fn Wind.is_called_gust_blowing(self) -> Bool { @since_called_gust < gust_seconds }
 
 pub fn Wind.call_gust(edit self) {
+  claim identical(self, Wind { ..old self, since_called_gust: @since_called_gust })
+
   if not @is_called_gust_blowing() { @since_called_gust = 0.0 }
 }
 
 pub fn Wind.advance(edit self, seconds: F64) {
+  // The steady wind follows the setting alone, so no gust finds its way into it.
+  claim identical(@steady, old @steady + (F64(@setting) - old @steady) * 1.5 * seconds)
+
   @steady += (F64(@setting) - @steady) * 1.5 * seconds
   @run += @speed() * seconds
   @seconds += seconds

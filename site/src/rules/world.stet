@@ -38,6 +38,19 @@ pub fn World.surroundings(self) -> Surroundings {
   }
 }
 
+// She can't foresee a gust or a hand. Her outlook is the same whatever gust is blowing or on its
+// way, and whatever the hand is doing, apart from whether it has hold of a blade.
+pub proof fn gusts_and_hands_are_unforeseen(world: World, other: World) {
+  require identical(world.wyvern, other.wyvern), identical(world.turbine, other.turbine)
+  require identical(world.wind.steady, other.wind.steady)
+  require (world.hand.hold is some(:blade(_, _))) == (other.hand.hold is some(:blade(_, _)))
+
+  claim identical(
+    world.wyvern.outlook(world.surroundings()),
+    other.wyvern.outlook(other.surroundings()),
+  )
+}
+
 pub fn World.step(edit self) {
   // While she isn't touching it, the turbine moves exactly as it would if she weren't there.
   claim if not @wyvern.feet.is_touching() {

@@ -79,6 +79,10 @@ pub spec fn Wyvern.will_think_in_time(self) -> Bool {
 pub fn Wyvern.stride_share(self) -> F64 { min(@seconds / stride_seconds, 1.0) }
 
 pub fn Wyvern.outlook(self, around: Surroundings) -> Outlook {
+  // She knows the rotor, the steady wind, whether a blade is held, and where she is. That's all.
+  claim identical(result.rotor, around.turbine.rotor) and identical(result.wind, around.wind.steady)
+  claim result.is_rotor_held == around.is_rotor_held and result.standing_on == @activity.base()
+
   Outlook {
     rotor: around.turbine.rotor,
     wind: around.wind.steady,

@@ -1,0 +1,49 @@
+import math { pi }
+import ./perch { all_perches }
+import ./rotor { Rotor }
+import ./turbine { Push }
+
+// How many tenths of a second her perch really stays level, if she sits tight and the wind holds.
+fn real_level_tenths(sleeper: Wyvern, start: Surroundings, perch: Perch) -> Int {
+  var wyvern = sleeper, around = start
+  for step in 0..1440 {
+    if not is_level(around.turbine.rotor, perch) { return step / 12 }
+    wyvern.until_next_thought = 1.0
+    wyvern.advance(around, 1.0 / 120.0)
+    around.turbine =
+      around.turbine.advanced(around.wind.speed(), wyvern.feet.loads(), Push {}, 1.0 / 120.0)
+  }
+
+  120
+}
+
+test "in a steady wind, a perch that she gives under three seconds tips within 0.2 of that" {
+  set_time_limit(120s)
+  turbine = Turbine { rotor: Rotor { angle: each(0.0, pi) } }
+  around = Surroundings { turbine, wind: Wind { steady: each(0.0, 4.0, 8.0, 12.0, 16.0, 20.0) } }
+  expect around.wind.gust() == 0.0
+  for perch in all_perches.filter(perch => perch.blade == 0) {
+    wyvern = Wyvern.asleep_on(perch, turbine)
+    expected = wyvern.outlook(around).level_tenths(perch)
+    real = real_level_tenths(wyvern, around, perch)
+    expect if expected < 30 { (real - expected).abs() <= 2 } else { real >= 28 }
+  }
+}
+
+test "she can't foresee a gust, even one that has begun" {
+  turbine = Turbine { rotor: Rotor { angle: pi } }
+  perch = Perch { blade: 0, rung: 3 }
+  wyvern = Wyvern.asleep_on(perch, turbine)
+  calm = Surroundings { turbine, wind: Wind {} }
+
+  // These are a called gust and a natural one, each at its height.
+  gusty = Surroundings {
+    turbine,
+    wind: each(Wind { since_called_gust: 1.75 }, Wind { seconds: 13.75 }),
+  }
+
+  expect gusty.wind.speed() > 13.0
+  expect choice.prospects(wyvern.outlook(gusty)) == choice.prospects(wyvern.outlook(calm))
+  expect wyvern.outlook(gusty).level_tenths(perch) == 120
+  expect real_level_tenths(wyvern, gusty, perch) < 60
+}
