@@ -1,8 +1,6 @@
 import ./feet
-import ./perch
 import ./vector { heading }
-import ./world { World, film }
-import ./wyvern
+import ./world { World, asleep_on_tip, film }
 
 fn grab(edit world: World, point: Vector) { world.hand.grab(point, world.turbine, world.figure) }
 
@@ -24,7 +22,8 @@ fn is_torn_off(frames: [World]) -> Bool {
 }
 
 test "the hand takes whatever is under it, and nothing from the sky" {
-  World { turbine, figure, .. } = World()
+  world = World()
+  (turbine, figure) = (world.turbine, world.figure)
   expect hold_at(turbine.blade_point(2, 11.0), turbine, figure) is some(:blade(2, _))
   expect hold_at(xy(0.0, -5.0), turbine, figure) is some(:tower(_))
   expect hold_at(figure.tail.tip(), turbine, figure) is some(:tail(12, _))
@@ -103,16 +102,14 @@ test "she rides out the jolt of a gentle fling on both feet" {
 }
 
 test "a held rotor doesn't shake itself apart, even with her on a tip" {
-  var world = World()
-  world.wyvern = wyvern.Wyvern.asleep_on(perch.Perch { blade: 0, rung: 6 }, world.turbine)
+  var world = asleep_on_tip()
   _ = drag_blade(edit world, -0.4, 2.0)
   expect not is_torn_off(film(edit world, 10.0))
   expect film(edit world, 3.0).all(frame => frame.turbine.tower.speed.abs() < 0.5)
 }
 
 test "on a tip that's slowly lifted out of level, she hangs and then lets go of her own accord" {
-  var world = World()
-  world.wyvern = wyvern.Wyvern.asleep_on(perch.Perch { blade: 0, rung: 6 }, world.turbine)
+  var world = asleep_on_tip()
   frames = drag_blade(edit world, 0.7, 8.0) + film(edit world, 2.0)
   expect frames.any(frame => frame.wyvern.activity == :falling(:gave_up))
     and not is_torn_off(frames)

@@ -11,13 +11,30 @@ import ./wyvern { Surroundings, Wyvern }
 // Every step is this many seconds, so that she does the same on any screen.
 pub const step_seconds = 1.0 / 120.0
 
-pub data World { wind: Wind, turbine: Turbine, wyvern: Wyvern, figure: Figure, hand: Hand = Hand() }
+// The page's controls can only write the wind and the hand, and the claims hold whatever those are.
+pub type World {
+  pub wind: Wind,
+  pub hand: Hand = Hand(),
+  pub readonly turbine: Turbine,
+  pub readonly wyvern: Wyvern,
+  pub readonly figure: Figure,
+  // How many steps in a row have left her hanging. This doesn't go by her own clock.
+  steps_hung: ProofOnly<Int> = proof_only(0),
+}
+  // No hang lasts 4 seconds, by either count.
+  claim @wyvern.activity is not :hanging(_) or @wyvern.seconds < 4.0
+  claim 0 <= @steps_hung < 4 * 120
+  // Those rest on these two: she'll think in time, and her own clock keeps up with the steps.
+  claim @wyvern.will_think_in_time()
+  claim if @wyvern.activity is :hanging(_) {
+    F64(@steps_hung - 1) * 0.0083 <= @wyvern.seconds
+  } else {
+    @steps_hung == 0
+  }
 
 // She starts asleep where her weight holds the rotor still, on a blade that the first gust will
 // tip.
 pub fn World.new() -> World {
-  claim result.wyvern.will_think_in_time()
-
   turbine = Turbine {
     rotor: Rotor { angle: pi + 0.27 },
     tower: Bend { offset: -0.4 },
@@ -60,14 +77,12 @@ pub fn World.step(edit self) {
     )
   }
 
-  // No hang lasts 4 seconds. A new world meets the condition, and every step keeps it.
-  claim if (old @wyvern).will_think_in_time() {
-    @wyvern.will_think_in_time() and (@wyvern.activity is not :hanging(_) or @wyvern.seconds < 4.0)
-  }
+  claim @steps_hung == if @wyvern.activity is :hanging(_) { old @steps_hung + 1 } else { 0 }
 
   @wind.advance(step_seconds)
   @hand.advance(step_seconds)
   @wyvern.advance(@surroundings(), step_seconds)
+  @steps_hung = proof_only(if @wyvern.activity is :hanging(_) { @steps_hung + 1 } else { 0 })
   @turbine =
     @turbine.advanced(@wind.speed(), @wyvern.feet.loads(), @hand.push(@turbine), step_seconds)
   @figure.follow(@wyvern, @surroundings(), step_seconds)

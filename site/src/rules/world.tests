@@ -20,6 +20,12 @@ fn in_wind(setting: WindSpeed) -> World {
   world
 }
 
+pub fn asleep_on_tip() -> World {
+  var world = World()
+  world.wyvern = Wyvern.asleep_on(Perch { blade: 0, rung: 6 }, world.turbine)
+  world
+}
+
 // She has just been thrown off a rotor that's spinning hard.
 fn thrown_off(setting: WindSpeed) -> World {
   var world = in_wind(setting)
