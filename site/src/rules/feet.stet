@@ -64,6 +64,13 @@ pub fn Feet.loads(self) -> List<Load> {
   claim result.is_empty() == not @is_touching()
   claim every load in result { @left == load.perch or @right == load.perch }
   claim result.size == (if @left is none { 0 } else { 1 }) + (if @right is none { 0 } else { 1 })
+  claim if @left is some(left) { result[0].perch == left }
+  claim if @right is some(right) { result[result.size - 1].perch == right }
+
+  // The loads add up to the force on her feet, and two feet bear the same.
+  claim (result.sum(load => load.force.x) - @force.x).abs() <= 1e-9
+  claim (result.sum(load => load.force.y) - @force.y).abs() <= 1e-9
+  claim if result is [one, other] { identical(one.force, other.force) }
 
   match (@left, @right) {
     (some(left), some(right)) => [

@@ -68,6 +68,9 @@ pub fn Turbine.torque_of(self, loads: [Load]) -> F64 {
 
 // The turbine a moment later. It knows nothing of the wyvern but `loads`.
 pub fn Turbine.advanced(self, wind: F64, loads: [Load], push: Push, seconds: F64) -> Turbine {
+  // The loads turn the rotor, along with the wind and the hand.
+  claim identical(result.rotor, @rotor.turned(wind, @torque_of(loads) + push.torque, seconds))
+
   torque = @torque_of(loads)
   next_rotor = @rotor.turned(wind, torque + push.torque, seconds)
 

@@ -57,3 +57,47 @@ test "a perch moves at the velocity that's reported for it" (perch: Perch) {
   moved = after(moving, tick, 6.0).position_of(perch) - moving.position_of(perch)
   expect (moved / tick).distance_to(moving.velocity_of(perch)) < 0.1
 }
+
+// A load in whole newtons, since a generated float may not be a number.
+data WholeLoad { perch: Perch, x: i16, y: i16 }
+
+fn load_of(whole: WholeLoad) -> Load {
+  Load { perch: whole.perch, force: xy(F64(whole.x), F64(whole.y)) }
+}
+
+test "every load turns the rotor by its moment about the hub" (
+  degrees: u16,
+  forces: [WholeLoad; 2],
+) {
+  turbine = Turbine { rotor: Rotor { angle: F64(degrees).to_radians() } }
+  loads = forces.map(load_of)
+  moment = loads.sum(load => {
+    arm = turbine.position_of(load.perch) - turbine.hub()
+    arm.x * load.force.y - arm.y * load.force.x
+  })
+
+  expect turbine.torque_of(loads).is_near(moment, 0.001)
+}
+
+test "two feet that share a force move the turbine as one foot with all of it does" (
+  force: WholeLoad,
+) {
+  whole = load_of(force)
+  half = Load { ..whole, force: whole.force / 2.0 }
+  expect after(still, 0.1, 8.0, loads: [half, half]) == after(still, 0.1, 8.0, loads: [whole])
+}
+
+test "a load bends only the blade that it's on, and pushes the tower its own way" {
+  // At the hub end of an upright blade, 3 kN has too little leverage to beat the bearing's
+  // friction.
+  blade = each(0..3)
+  upright = Turbine { rotor: Rotor { angle: -pi / 2.0 - 2.0 * pi * F64(blade) / 3.0 } }
+  bent = after(upright, 60.0, 0.0, loads: [
+    Load { perch: Perch { blade, rung: 0 }, force: xy(3000.0, 0.0) },
+  ])
+  expect bent.rotor == upright.rotor
+  for i, bend in bent.blades { expect (bend.offset > 0.0) == (i == blade) }
+
+  // 6500 x (1 + 0.12 x²) = 3000 + 3 × 3600 / 22, so x = 0.520.
+  expect bent.tower.offset.is_near(0.520, 0.001)
+}

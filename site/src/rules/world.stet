@@ -77,6 +77,17 @@ pub fn World.step(edit self) {
     )
   }
 
+  // While she is, it bears the load of each foot.
+  claim identical(
+    @turbine,
+    (old @turbine).advanced(
+      @wind.speed(),
+      @wyvern.feet.loads(),
+      @hand.push(old @turbine),
+      step_seconds,
+    ),
+  )
+
   claim @steps_hung == if @wyvern.activity is :hanging(_) { old @steps_hung + 1 } else { 0 }
 
   @wind.advance(step_seconds)

@@ -339,3 +339,39 @@ test "with nothing level in reach, she lets go at the same moment whether or not
   expect longest_hang(frames) == longest_hang(start + film(edit alone, 3.0))
   expect frames.any(frame => frame.wyvern.activity == :falling(:gave_up))
 }
+
+test "in a dead calm, her whole weight starts the rotor turning from whichever perch she's on" {
+  (rung, meters) = each((1, 2.9), (3, 6.3), (6, 11.4))
+  blade = each(0..3)
+  var world = in_wind(0)
+  world.wind.steady = 0.0
+  world.turbine = Turbine { rotor: Rotor { angle: -2.0 * pi * F64(blade) / 3.0 } }
+  world.wyvern = Wyvern.asleep_on(Perch { blade, rung }, world.turbine)
+  world.step()
+  expect world.wyvern.feet.force.distance_to(xy(0.0, 3920.0)) < 0.001
+  expect world.turbine.rotor.spin.is_near((3920.0 * meters - 5800.0) / 45000.0 / 120.0, 1e-9)
+}
+
+test "whatever is done to her, the turbine bears all of her weight that isn't accelerating her" (
+  script: List<(Mischief, u8)>,
+) {
+  set_time_limit(120s)
+  var world = World()
+  for (mischief, pause) in script {
+    world.suffer(mischief)
+    for _ in 0..pause {
+      before = copy world
+      world.step()
+      her = world.wyvern
+      if not her.feet.is_touching() { continue }
+
+      air = xy(world.wind.speed(), 0.0) - before.wyvern.body.velocity
+      drag = air * (air.length() * (1.2 + 12.0 * her.wing_openness))
+      pull = world.hand.tail_pull(before.wyvern.body, before.figure) else xy(0.0, 0.0)
+      accelerating = (her.body.velocity - before.wyvern.body.velocity) * (400.0 * 120.0)
+      var unborne = xy(0.0, 3920.0) + drag + pull - accelerating
+      for load in her.feet.loads() { unborne -= load.force }
+      expect unborne.length() < 0.001
+    }
+  }
+}

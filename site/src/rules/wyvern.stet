@@ -95,6 +95,16 @@ pub fn Wyvern.advance(edit self, around: Surroundings, seconds: F64) {
   // She has a foot on the turbine just when she's resting, clambering or hanging.
   claim @feet.is_touching() == (@activity.base() is not none)
 
+  // While she's on the turbine, nothing else holds her up. She's moved by her weight, the wind, her
+  // tail, and the opposite of the force that her feet put on it.
+  claim if @feet.is_touching() {
+    air = xy(around.wind.speed(), 0.0) - old @body.velocity
+    natural = xy(0.0, 400.0 * 9.8) + wings.drag(air, @wing_openness)
+    no_thrust = Vector {}
+    pull = around.tail_pull else Vector {}
+    identical(@body, (old @body).pushed(natural + no_thrust - @feet.force + pull, seconds))
+  }
+
   // Every stride and every landing that she begins is toward the perch that `pick` chose.
   claim if @activity != old @activity and @activity.goal() is some(goal) {
     choice.pick((old self).outlook(around))?.perch == goal
