@@ -18,6 +18,7 @@ pub type Feet {
 }
   // She's never left holding on against more than her grip.
   claim if @left is not none or @right is not none { @force.length() <= grip_of(@left, @right) }
+  claim @force.length() <= if @left is none or @right is none { 12000.0 } else { 24000.0 }
   // With no foot on the turbine, she puts no force on it.
   claim if @left is none and @right is none { @force == Vector {} }
 
@@ -47,7 +48,7 @@ pub fn Feet.perch_of(self, side: Side) -> Perch? {
 // Puts her feet on these perches, and `force` on her feet. She lets go if that's too much for them.
 pub fn holding(left: Perch?, right: Perch?, force: Vector) -> Feet {
   spec count = (if left is none { 0.0 } else { 1.0 }) + (if right is none { 0.0 } else { 1.0 })
-  claim result.is_touching() == (count > 0.0 and force.length() <= count * grip_per_foot)
+  claim result.is_touching() == (count > 0.0 and force.length() <= count * 12000.0)
   claim if result.is_touching() {
     result.left == left and result.right == right and identical(result.force, force)
   }

@@ -21,6 +21,7 @@ pub type World {
   // How many steps in a row have left her hanging. This doesn't go by her own clock.
   steps_hung: ProofOnly<Int> = proof_only(0),
 }
+  claim @wyvern.are_feet_in_place()
   // No hang lasts 4 seconds, by either count.
   claim @wyvern.activity is not :hanging(_) or @wyvern.seconds < 4.0
   claim 0 <= @steps_hung < 4 * 120

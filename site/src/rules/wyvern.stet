@@ -75,6 +75,20 @@ pub spec fn Wyvern.will_think_in_time(self) -> Bool {
       or (0.0 <= @seconds and @seconds + 1.5 * @until_next_thought <= 3.9))
 }
 
+// She rests on both feet, hangs by one, strides on the two ends of her stride, and otherwise grips
+// nothing.
+pub spec fn Wyvern.are_feet_in_place(self) -> Bool {
+  (left, right) = (@feet.left, @feet.right)
+  match @activity {
+    :resting(perch) => left == perch and right == perch
+    :hanging(perch) => left == perch and right is none
+    :clambering(stride) => @feet.is_touching()
+      and (left is none or left == stride.from)
+      and (right is none or right == stride.to)
+    else => left is none and right is none
+  }
+}
+
 // How far through a stride she is, from 0 to 1.
 pub fn Wyvern.stride_share(self) -> F64 { min(@seconds / stride_seconds, 1.0) }
 
@@ -94,6 +108,15 @@ pub fn Wyvern.outlook(self, around: Surroundings) -> Outlook {
 pub fn Wyvern.advance(edit self, around: Surroundings, seconds: F64) {
   // She has a foot on the turbine just when she's resting, clambering or hanging.
   claim @feet.is_touching() == (@activity.base() is not none)
+  claim @are_feet_in_place()
+
+  // She only ever leaves it when she's torn off, or gives up after hanging for 3.5 seconds.
+  claim if old @activity.base() is not none and not @feet.is_touching() {
+    @activity == :falling(:torn_off)
+      or (@activity == :falling(:gave_up)
+        and old @activity is :hanging(_)
+        and not (old @seconds + seconds < 3.5))
+  }
 
   // While she's on the turbine, nothing else holds her up. She's moved by her weight, the wind, her
   // tail, and the opposite of the force that her feet put on it.
@@ -166,6 +189,9 @@ fn Wyvern.doze(edit self, around: Surroundings, seconds: F64) {
 }
 
 fn Wyvern.next_activity(self, around: Surroundings) -> Activity {
+  // Only force tears her off.
+  claim if result == :falling(:torn_off) { result == @activity }
+
   outlook = @outlook(around)
   is_tail_held = around.tail_pull is not none
   is_thinking = @until_next_thought <= 0.0 and not @is_asleep()
@@ -237,6 +263,18 @@ fn Wyvern.move(edit self, around: Surroundings, seconds: F64) {
 }
 
 fn Wyvern.take_the_strain(edit self, turbine: Turbine) {
+  // Her feet take all of the force of her legs, and she's torn off just when that's too much for
+  // them.
+  claim if (old self).stance(turbine) is some(stance) {
+    force = -(old @body).leg_force(stance)
+    grip = if (old self).footing() is (some(_), some(_)) { 24000.0 } else { 12000.0 }
+    if force.length() <= grip {
+      @activity == old @activity and identical(@feet.force, force)
+    } else {
+      @activity == :falling(:torn_off) and not @feet.is_touching()
+    }
+  }
+
   stance = @stance(turbine) else {
     @feet = Feet()
     return
