@@ -1,7 +1,7 @@
 // What she's doing, and what she decides to do next.
 import ./choice { Prospect, pick }
 import ./forecast { Outlook, is_level }
-import ./perch { Perch }
+import ./perch { Perch, are_neighbors }
 
 // One stride, from a perch to its neighbor, on the way to `goal`.
 pub data Stride { from: Perch, to: Perch, goal: Perch }
@@ -43,9 +43,31 @@ pub fn Activity.base(self) -> Perch? {
   }
 }
 
+// Whether any perch in reach is forecast to stay level for this many tenths of a second.
+pub spec fn has_prospect(outlook: Outlook, tenths: Int) -> Bool {
+  any perch: Perch {
+    outlook.can_reach(perch) and outlook.level_tenths(perch) >= tenths
+  }
+}
+
+// Whether a stride goes from `here` to a neighbor that's nearer to its goal.
+pub spec fn Stride.leads_on_from(self, here: Perch) -> Bool {
+  @from == here and are_neighbors(here, @to) and @to.strides_to(@goal) < here.strides_to(@goal)
+}
+
 // Her next move, from both feet on `here`.
 pub fn from_standing(outlook: Outlook, here: Perch) -> Activity {
   claim if result.goal() is some(goal) { pick(outlook)?.perch == goal }
+  claim if result is :clambering(stride) {
+    stride.leads_on_from(here)
+  } else {
+    result == :resting(here) or result == :hanging(here)
+  }
+
+  // She clambers just when the best perch is another, and would last 1.2 seconds. If none would,
+  // she hangs once her own has tipped.
+  claim (result is :clambering(_)) == (has_prospect(outlook, 12) and pick(outlook)?.perch != here)
+  claim (result is :hanging(_)) == not (has_prospect(outlook, 12) or is_level(outlook.rotor, here))
 
   match worthwhile(outlook) {
     some(best) if best.perch == here => :resting(here)
@@ -58,6 +80,11 @@ pub fn from_standing(outlook: Outlook, here: Perch) -> Activity {
 // Her next move, after hanging from `here` for `seconds`. She needs both feet to haul herself up.
 pub fn from_hanging(outlook: Outlook, here: Perch, seconds: F64) -> Activity {
   claim result.goal() is none
+  claim if seconds < 1.2 { result == :hanging(here) }
+  claim if seconds >= 1.2 and has_prospect(outlook, 12) { result == :resting(here) }
+  claim if not has_prospect(outlook, 12) {
+    result == if seconds < 3.5 { :hanging(here) } else { :falling(:gave_up) }
+  }
 
   if seconds < shortest_hang_seconds { return :hanging(here) }
   if worthwhile(outlook) is not none { return :resting(here) }
@@ -68,6 +95,9 @@ pub fn from_hanging(outlook: Outlook, here: Perch, seconds: F64) -> Activity {
 // anything.
 pub fn from_circling(outlook: Outlook, seconds: F64) -> Activity {
   claim if result.goal() is some(goal) { pick(outlook)?.perch == goal }
+  claim result is :circling | :landing(_)
+  claim if seconds < 3.0 or not has_prospect(outlook, 1) { result == :circling }
+  claim if 8.0 <= seconds <= 1e9 and has_prospect(outlook, 1) { result is :landing(_) }
 
   if seconds < shortest_circuit_seconds { return :circling }
   best = pick(outlook) else return :circling
@@ -76,6 +106,8 @@ pub fn from_circling(outlook: Outlook, seconds: F64) -> Activity {
 }
 
 fn worthwhile(outlook: Outlook) -> Prospect? {
+  claim result == if has_prospect(outlook, 12) { pick(outlook) } else { none }
+
   best = try pick(outlook)
   if best.level_tenths >= worthwhile_tenths { best } else { none }
 }

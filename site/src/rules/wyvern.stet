@@ -133,6 +133,28 @@ pub fn Wyvern.advance(edit self, around: Surroundings, seconds: F64) {
     choice.pick((old self).outlook(around))?.perch == goal
   }
 
+  // A stride starts from where she is and brings her nearer. A landing starts from the air, and
+  // ends on the perch that it was for.
+  claim if @activity != old @activity and @activity is :clambering(stride) {
+    old @activity.base() is some(here) and stride.leads_on_from(here)
+  }
+
+  claim if old @activity.base() is none and @activity.base() is some(perch) {
+    old @activity == :landing(perch) and @activity == :resting(perch)
+  }
+
+  // She sets out for nothing while she's clinging on.
+  claim if (old self).is_clinging() and @activity != old @activity {
+    @activity is not :clambering(_)
+  }
+
+  // Unless she's torn off, a stride lasts its full time and no longer.
+  claim if old @activity is :clambering(stride)
+      and stride.from != stride.to
+      and @feet.is_touching() {
+    (@activity != old @activity) == (old @seconds + seconds >= stride_seconds)
+  }
+
   // From the air, no foot takes hold of a perch that the rotor is carrying faster than 13 m/s.
   claim if old @activity.base() is none {
     every load in @feet.loads() {

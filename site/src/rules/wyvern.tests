@@ -47,3 +47,21 @@ test "she can't foresee a gust, even one that has begun" {
   expect wyvern.outlook(gusty).level_tenths(perch) == 120
   expect real_level_tenths(wyvern, gusty, perch) < 60
 }
+
+// She's awake on a perch that a strong wind has made the wrong one, and is about to think.
+fn restless() -> (Wyvern, Surroundings) {
+  turbine = Turbine { rotor: Rotor { angle: pi } }
+  wyvern = Wyvern { ..Wyvern.asleep_on(Perch { blade: 0, rung: 3 }, turbine), drowsiness: 0.0 }
+  (wyvern, Surroundings { turbine, wind: Wind { steady: 14.0 } })
+}
+
+test "she sets out for a better perch, unless she's asleep or clinging on" {
+  (drowsiness, newtons, sets_out) =
+    each((0.9, 8399.0, true), (1.0, 8399.0, false), (0.0, 8401.0, false))
+  (awake, around) = restless()
+  here = awake.activity.base()
+  var wyvern = Wyvern { ..awake, drowsiness, feet: feet.holding(here, here, xy(0.0, newtons)) }
+  wyvern.advance(around, 1.0 / 120.0)
+  expect (wyvern.activity.goal() == Perch { blade: 0, rung: 5 }) == sets_out
+  expect (wyvern.activity is :resting(_)) != sets_out
+}
