@@ -41,6 +41,10 @@ pub type Hand {
   fling: Fling? = none,
   tug: Tug? = none,
 }
+  // Only time ends a tug.
+  claim every method except [advance] {
+    if old @tug is not none { @tug is not none }
+  }
 
 pub fn Hand.new() -> Hand { Hand {} }
 
@@ -104,10 +108,20 @@ pub fn Hand.fling_rotor(edit self, direction: F64, turbine: Turbine) {
 }
 
 pub fn Hand.tug_tail(edit self) {
+  claim @tug is some(tug) and tug.seconds_left == 0.9
+
   @tug = Tug { pull: min((@tug?.pull else 0.0) + tug_pull, most_pull), seconds_left: tug_seconds }
 }
 
 pub fn Hand.advance(edit self, seconds: F64) {
+  // Time ends no hold, and counts a tug down until it has run out.
+  claim identical(@hold, old @hold)
+  claim if old @tug is some(tug) and not (tug.seconds_left - seconds <= 0.0) {
+    identical(@tug, some(Tug { ..tug, seconds_left: tug.seconds_left - seconds }))
+  } else {
+    @tug is none
+  }
+
   @held_seconds += seconds
   if edit @fling is some(fling) { fling.seconds_left -= seconds }
   if edit @tug is some(tug) { tug.seconds_left -= seconds }
@@ -147,10 +161,12 @@ fn torque_toward(spin: F64, turbine: Turbine, limit: F64) -> F64 {
   (14.0 * inertia * (spin - turbine.rotor.spin)).clamp(-limit, limit)
 }
 
+// A slack hold counts as having her tail, and so does a tug for as long as it lasts.
+pub spec fn Hand.has_her_tail(self) -> Bool { @hold is some(:tail(_, _)) or @tug is not none }
+
 // The force on her body, or none if nobody has her tail.
 pub fn Hand.tail_pull(self, body: Motion, figure: Figure) -> Vector? {
-  // A slack hold counts as having her tail, and so does a tug for as long as it lasts.
-  claim (result is not none) == (@hold is some(:tail(_, _)) or @tug is not none)
+  claim (result is not none) == @has_her_tail()
 
   some(:tail(_, slack)) = @hold else return @tug.map(tug => tug_direction(figure) * tug.pull)
   line = @position - body.position

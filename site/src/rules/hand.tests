@@ -114,3 +114,17 @@ test "on a tip that's slowly lifted out of level, she hangs and then lets go of 
   expect frames.any(frame => frame.wyvern.activity == :falling(:gave_up))
     and not is_torn_off(frames)
 }
+
+test "a tug has her tail for 0.9 seconds, whatever else the hand does meanwhile" {
+  var world = World()
+  world.hand.tug_tail()
+  var frames = film(edit world, 0.3)
+  grab(edit world, xy(0.0, -5.0))
+  frames.append(film(edit world, 0.3))
+  world.hand.release(world.turbine)
+  frames.append(film(edit world, 0.6))
+
+  // Rounding decides the 108th step, which ends at exactly 0.9 seconds.
+  expect frames[..107].all(frame => frame.surroundings().tail_pull is not none)
+  expect frames[108..].all(frame => frame.surroundings().tail_pull is none)
+}

@@ -1,6 +1,8 @@
 // The wind, the turbine and the wyvern together.
 import math { pi }
+import ./choice
 import ./figure { Figure }
+import ./forecast { Outlook }
 import ./hand { Hand }
 import ./perch { Perch }
 import ./rotor { Rotor }
@@ -48,6 +50,8 @@ pub fn World.new() -> World {
 }
 
 pub fn World.surroundings(self) -> Surroundings {
+  claim identical(result.turbine, @turbine) and identical(result.wind, @wind)
+
   Surroundings {
     turbine: @turbine,
     wind: @wind,
@@ -88,6 +92,36 @@ pub fn World.step(edit self) {
       step_seconds,
     ),
   )
+
+  // Her own claims go by the surroundings that she's given. These go by the world's rotor, wind and
+  // hand. First, she only sets out for the perch that she picks.
+  spec was = old @wyvern.activity
+  claim if @wyvern.activity != was and @wyvern.activity.goal() is some(goal) {
+    outlook = Outlook {
+      rotor: old @turbine.rotor,
+      wind: @wind.steady,
+      is_rotor_held: @hand.hold is some(:blade(_, _)),
+      standing_on: was.base(),
+    }
+
+    choice.pick(outlook)?.perch == goal
+  }
+
+  // She never takes hold from the air of a perch that's moving faster than 13 m/s.
+  claim if not old @wyvern.feet.is_touching() and @wyvern.activity.base() is some(perch) {
+    old @turbine.rotor.spin.abs() * perch.radius() <= 13.0
+  }
+
+  // While her tail is held or tugged, she begins no stride and no landing, and doesn't land.
+  claim if @hand.has_her_tail() and @wyvern.activity.goal() is not none {
+    @wyvern.activity is :clambering(_) and @wyvern.activity == was
+  }
+
+  claim if @hand.has_her_tail() and not old @wyvern.feet.is_touching() {
+    not @wyvern.feet.is_touching()
+  }
+
+  claim identical(@hand.hold, old @hand.hold)
 
   claim @steps_hung == if @wyvern.activity is :hanging(_) { old @steps_hung + 1 } else { 0 }
 
