@@ -128,3 +128,19 @@ test "a tug has her tail for 0.9 seconds, whatever else the hand does meanwhile"
   expect frames[..107].all(frame => frame.surroundings().tail_pull is not none)
   expect frames[108..].all(frame => frame.surroundings().tail_pull is none)
 }
+
+test "a tap on a blade or the tower is no tug" {
+  var world = World()
+  grab(edit world, each(world.turbine.blade_point(1, 9.0), xy(0.0, -5.0)))
+  expect world.hand.hold is not none
+  world.hand.release(world.turbine)
+  expect world.surroundings().tail_pull is none
+}
+
+test "catching a blade ends a fling" {
+  var world = World()
+  world.hand.fling_rotor(1.0, world.turbine)
+  grab(edit world, world.turbine.blade_point(1, 9.0))
+  world.hand.release(world.turbine)
+  expect world.hand.push(world.turbine) == Push {}
+}

@@ -53,7 +53,12 @@ test "when the weight leaves, the blade and the tower quiver and then settle" {
 }
 
 test "a perch moves at the velocity that's reported for it" (perch: Perch) {
-  moving = Turbine { rotor: Rotor { angle: 0.4, spin: 1.5 }, tower: Bend { speed: 1.0 } }
+  moving = Turbine {
+    rotor: Rotor { angle: 0.4, spin: 1.5 },
+    tower: Bend { speed: 1.0 },
+    blades: [Bend { speed: each(0.0, 1.0) }; 3],
+  }
+
   moved = after(moving, tick, 6.0).position_of(perch) - moving.position_of(perch)
   expect (moved / tick).distance_to(moving.velocity_of(perch)) < 0.1
 }

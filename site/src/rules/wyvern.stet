@@ -172,6 +172,27 @@ pub fn Wyvern.advance(edit self, around: Surroundings, seconds: F64) {
 
   claim if around.tail_pull is not none and old @activity.base() is none { not @feet.is_touching() }
 
+  // If her tail is held when a stride ends, she waits there.
+  claim if around.tail_pull is not none and old @activity is :clambering(stride) {
+    @activity == old @activity
+      or @activity == :resting(stride.to)
+      or @activity == :falling(:torn_off)
+  }
+
+  // With it free, a landing ends in a miss if her perch is too fast, and otherwise in a catch if
+  // she's within 2.8 meters.
+  claim if around.tail_pull is none and old @activity is :landing(perch) {
+    if not (old @seconds + seconds >= 2.0) {
+      @activity == :landing(perch)
+    } else if not (around.turbine.rotor.spin.abs() * perch.radius() <= 13.0) {
+      @activity == :missed
+    } else if (old @body).position.distance_to(around.turbine.position_of(perch)) <= 2.8 {
+      @activity == :resting(perch) or @activity == :falling(:torn_off)
+    } else {
+      @activity == :circling
+    }
+  }
+
   // Her clock runs for the whole of a hang, and nothing puts off the thought that ends it.
   claim if old @activity is :hanging(_) and @activity is :hanging(_) {
     identical(@seconds, old @seconds + seconds)

@@ -65,3 +65,12 @@ test "she sets out for a better perch, unless she's asleep or clinging on" {
   expect (wyvern.activity.goal() == Perch { blade: 0, rung: 5 }) == sets_out
   expect (wyvern.activity is :resting(_)) != sets_out
 }
+
+test "back on both feet after a hang, she hauls herself up before she thinks of moving on" {
+  (awake, around) = restless()
+  perch = Perch { blade: 0, rung: 3 }
+  place = around.turbine.position_of(perch)
+  var wyvern = Wyvern { ..awake, body: Motion { position: place + xy(0.1, 2.0) }, leg_length: 2.0 }
+  while wyvern.activity == :resting(perch) { wyvern.advance(around, 1.0 / 120.0) }
+  expect wyvern.activity is :clambering(_) and wyvern.body.position.y < place.y
+}
