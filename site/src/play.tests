@@ -1,4 +1,4 @@
-import test_tabs { css, wait }
+import test_tabs { BrowserTab, becomes_true, css, wait }
 import ./helpers {
   blade_tip, hub, is_holding, is_snoring, open_page, point_at, scene, tail_tip, trunk,
 }
@@ -168,4 +168,113 @@ test "only the main button takes hold of the tower, which is in the middle of th
   expect tab.count(css(".hint")) == 2
   tab.click(css(scene))
   expect tab.count(css(".hint")) == 0
+}
+
+fn is_aboard(tab: BrowserTab) -> Bool { tab.has_text(css(".grip"), "Gripping") }
+
+// Flung off at 2 seconds, she's due to land at 14. This is a second before that.
+fn swooping_in() -> BrowserTab {
+  tab = open_page()
+  wait(2s)
+  tab.click("Fling forward")
+  wait(11s)
+  expect tab.count(css(".goal")) == 1 and not is_aboard(tab)
+  tab
+}
+
+test "a tug by button, key or tap spoils a landing that she'd otherwise have made" {
+  set_time_limit(120s)
+  way = each("none", "button", "key", "tap")
+  tab = swooping_in()
+  match way {
+    "button" => tab.click("Tug her tail")
+    "key" => tab.press("t")
+    "tap" => {
+      point_at(tab, tail_tip(tab))
+      tab.pointer_down()
+      tab.pointer_up()
+    }
+    else => {}
+  }
+
+  wait(1200ms)
+  expect is_aboard(tab) == (way == "none")
+}
+
+test "no key or change of wind frees her tail, so she stays in the air until it lets go" {
+  set_time_limit(120s)
+  tab = swooping_in()
+  point_at(tab, tail_tip(tab))
+  tab.pointer_down()
+  for key in ["b", "f", "g", "t", "m", "m", "s", "s", "p", "p"] { tab.press(key) }
+  tab.type("Wind", "5")
+  expect not becomes_true(15s, () => is_aboard(tab))
+  expect is_holding(tab) and tab.texts(css(".caption")) == ["She is not a kite."]
+  tab.pointer_up()
+  expect becomes_true(20s, () => is_aboard(tab))
+}
+
+test "the keys for a gust, a pause and slow motion do what their buttons do" {
+  tab = open_page()
+  for (key, label) in [("p", "Pause"), ("s", "Slow motion")] {
+    for is_on in [true, false] {
+      tab.press(key)
+      expect tab.attribute(label, "aria-pressed") == "{is_on}"
+    }
+  }
+
+  tab.press("g")
+  wait(2500ms)
+  expect not is_snoring(tab)
+}
+
+test "a grab, a fling, a tug or a gust ends a pause, and the other controls don't" {
+  tab = open_page()
+  tab.click("Pause")
+  for label in ["Read her mind", "Slow motion", "Start over"] { tab.click(label) }
+  tab.type("Wind", "9")
+  expect tab.attribute("Pause", "aria-pressed") == "true"
+
+  for label in ["Fling back", "Fling forward", "Tug her tail", "Call a gust"] {
+    tab.click(label)
+    expect tab.attribute("Pause", "aria-pressed") == "false"
+    tab.click("Pause")
+  }
+
+  point_at(tab, blade_tip(tab))
+  tab.pointer_down()
+  expect tab.attribute("Pause", "aria-pressed") == "false"
+}
+
+test "a key that's held down is one tug, and doesn't tear her off as three would" {
+  is_held = each(true, false)
+  tab = open_page()
+  tab.key_down("t")
+  if not is_held { tab.key_up("t") }
+  for _ in 0..2 {
+    if is_held { tab.key_repeat("t") } else { tab.press("t") }
+  }
+
+  wait(800ms)
+  expect is_aboard(tab) == is_held
+}
+
+test "fiddling with the controls doesn't lengthen a hang" {
+  set_time_limit(120s)
+  is_fiddling = each(true, false)
+
+  // In this wind she hangs from 3.6 seconds to 6.2.
+  tab = open_page()
+  tab.type("Wind", "12")
+  wait(4s)
+  for _ in 0..5 {
+    wait(400ms)
+    expect tab.has_text(css(".grip"), "Gripping with one foot")
+    if not is_fiddling { continue }
+    for key in ["m", "s", "s"] { tab.press(key) }
+    for wind in ["13", "12"] { tab.type("Wind", wind) }
+  }
+
+  wait(400ms)
+  expect tab.has_text(css(".grip"), "Gripping with both feet")
 }
