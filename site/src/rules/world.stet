@@ -128,9 +128,23 @@ pub fn World.step(edit self) {
   @wind.advance(step_seconds)
   @hand.advance(step_seconds)
   @wyvern.advance(@surroundings(), step_seconds)
+
+  // The proof is found without this, but only after a long search.
+  proof if @wyvern.activity is :hanging(_) and was is :hanging(_) {
+    clock_keeps_up(@steps_hung, old @wyvern.seconds)
+  }
+
   @steps_hung = proof_only(if @wyvern.activity is :hanging(_) { @steps_hung + 1 } else { 0 })
   @turbine =
     @turbine.advanced(@wind.speed(), @wyvern.feet.loads(), @hand.push(@turbine), step_seconds)
   @figure.follow(@wyvern, @surroundings(), step_seconds)
   if @hand.grasp_on_tail(@figure) is some(grasp) { @figure.tail.pull(grasp) }
+}
+
+// Each step adds more than 0.0083 to her clock, even after rounding.
+proof fn clock_keeps_up(steps: Int, seconds: F64) {
+  require 0 <= steps < 480, 0.0 <= seconds < 4.0, F64(steps - 1) * 0.0083 <= seconds
+
+  claim F64(steps) * 0.0083 <= seconds + step_seconds
+  claim if seconds + step_seconds <= 3.9 { steps + 1 < 480 }
 }

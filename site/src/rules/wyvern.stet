@@ -133,8 +133,8 @@ pub fn Wyvern.advance(edit self, around: Surroundings, seconds: F64) {
     choice.pick((old self).outlook(around))?.perch == goal
   }
 
-  // A stride starts from where she is and brings her nearer. A landing starts from the air, and
-  // ends on the perch that it was for.
+  // A stride starts from where she is and brings her nearer, and she only comes down on the perch
+  // that she was landing on.
   claim if @activity != old @activity and @activity is :clambering(stride) {
     old @activity.base() is some(here) and stride.leads_on_from(here)
   }
@@ -143,7 +143,7 @@ pub fn Wyvern.advance(edit self, around: Surroundings, seconds: F64) {
     old @activity == :landing(perch) and @activity == :resting(perch)
   }
 
-  // She sets out for nothing while she's clinging on.
+  // She begins no stride while she's clinging on.
   claim if (old self).is_clinging() and @activity != old @activity {
     @activity is not :clambering(_)
   }
@@ -200,6 +200,7 @@ pub fn Wyvern.advance(edit self, around: Surroundings, seconds: F64) {
 
   spec was_in_time = 0.001 <= seconds <= 0.1 and (old self).will_think_in_time()
   claim if was_in_time { @will_think_in_time() }
+  claim if was_in_time and @activity is :hanging(_) { 0.0 <= @seconds <= 3.9 }
 
   @seconds += seconds
   @until_next_thought -= seconds
@@ -207,7 +208,18 @@ pub fn Wyvern.advance(edit self, around: Surroundings, seconds: F64) {
   if @activity is :resting(_) and @is_clinging() { @until_next_thought = steadying_seconds }
   @doze(around, seconds)
   @begin(@next_activity(around))
+
+  // If it's time to think again, the hang is still young enough for one more wait.
+  prove if was_in_time and @activity is :hanging(_) {
+    0.0 <= @seconds
+      and @seconds + 1.5 * @until_next_thought <= 3.9
+      and (@until_next_thought > 0.0 or @seconds < 3.5)
+  }
+
   if @until_next_thought <= 0.0 { @until_next_thought = thinking_seconds }
+
+  // Nothing from here on touches either clock in a hang.
+  prove if was_in_time { @will_think_in_time() }
   @relax_into_pose(seconds)
   @move(around, seconds)
 }
@@ -234,6 +246,11 @@ fn Wyvern.doze(edit self, around: Surroundings, seconds: F64) {
 fn Wyvern.next_activity(self, around: Surroundings) -> Activity {
   // Only force tears her off.
   claim if result == :falling(:torn_off) { result == @activity }
+
+  // Nothing but the wait for her next thought keeps her in a hang past 3.5 seconds.
+  claim if @activity is :hanging(_) and result is :hanging(_) {
+    result == @activity and (not (@until_next_thought <= 0.0) or @is_asleep() or @seconds < 3.5)
+  }
 
   outlook = @outlook(around)
   is_tail_held = around.tail_pull is not none
@@ -298,17 +315,9 @@ fn Wyvern.move(edit self, around: Surroundings, seconds: F64) {
   claim @activity == :falling(:torn_off)
     or (@activity == old @activity and identical(@seconds, old @seconds))
 
-  air = xy(around.wind.speed(), 0.0) - @body.velocity
-  natural = body.weight + wings.drag(air, @wing_openness)
-  @take_the_strain(around.turbine)
-  force = natural + @thrust(around, natural) - @feet.force + (around.tail_pull else Vector {})
-  @body = @body.pushed(force, seconds)
-}
-
-fn Wyvern.take_the_strain(edit self, turbine: Turbine) {
   // Her feet take all of the force of her legs, and she's torn off just when that's too much for
   // them.
-  claim if (old self).stance(turbine) is some(stance) {
+  claim if (old self).stance(around.turbine) is some(stance) {
     force = -(old @body).leg_force(stance)
     grip = if (old self).footing() is (some(_), some(_)) { 24000.0 } else { 12000.0 }
     if force.length() <= grip {
@@ -318,6 +327,14 @@ fn Wyvern.take_the_strain(edit self, turbine: Turbine) {
     }
   }
 
+  air = xy(around.wind.speed(), 0.0) - @body.velocity
+  natural = body.weight + wings.drag(air, @wing_openness)
+  @take_the_strain(around.turbine)
+  force = natural + @thrust(around, natural) - @feet.force + (around.tail_pull else Vector {})
+  @body = @body.pushed(force, seconds)
+}
+
+fn Wyvern.take_the_strain(edit self, turbine: Turbine) {
   stance = @stance(turbine) else {
     @feet = Feet()
     return
