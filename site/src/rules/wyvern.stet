@@ -179,6 +179,10 @@ pub fn Wyvern.advance(edit self, around: Surroundings, seconds: F64) {
       or @activity == :falling(:torn_off)
   }
 
+  claim if around.tail_pull is not none and old @activity is :resting(_) {
+    @activity == old @activity or @activity == :falling(:torn_off)
+  }
+
   // With it free, a landing ends in a miss if her perch is too fast, and otherwise in a catch if
   // she's within 2.8 meters.
   claim if around.tail_pull is none and old @activity is :landing(perch) {
