@@ -21,32 +21,58 @@ SVG, written in Stet. Stet's pages are experimental, and this one has only been 
 
 ## The rules, and what's proved
 
-These are proved for every input, with the claims in site/src/rules.
+The claims are in site/src/rules, and are proved for every input. Only world.stet can change the
+wyvern or the turbine. The page's controls can change the wind and the hand, or start a new world,
+and the proofs hold whatever the wind and the hand are. None is left to a check at run time.
 
-1. **Each foot grips at most one perch.** The type `Feet` has no room for more, and each gripping
-   foot puts one load on the turbine, at a perch that she's gripping.
+1. **Each foot grips at most one perch.** The type `Feet` has no room for more. She rests with both
+   feet on her perch, hangs by one, grips only the two ends of a stride, and otherwise grips
+   nothing. When each foot moves within a stride is only tested.
 2. **She lets go when the force exceeds her grip,** which is 12 kN for each foot that's gripping.
-   She's never left holding more, and her grip holds any smaller force that it's given. Working out
-   that force, and which feet she tries to grip with, are only tested.
-3. **She picks the reachable perch predicted to stay level longest.** Every stride and landing that
-   she begins is toward that perch, and she never clambers off for one that's no better than her
-   own. What's in reach, the forecast itself, and when she decides to move are only tested.
+   She's never left holding more, and no smaller force tears her off. Her only other way off is to
+   give up a hang. Working out the force of her legs is only tested.
+3. **She picks the reachable perch predicted to stay level longest.**
+   - Of equals she takes the nearest, or from the air the one closest to the hub, so she never
+     clambers off for one that's no better than her own.
+   - Every stride and landing that she begins is for that perch. A stride goes from where she is to
+     a neighbor that's nearer, and she only ever lands on the perch that she was making for.
+   - What's in reach is just what's within five strides by the shortest way or, from the air, moving
+     at 13 m/s or less.
+   - A forecast is the length, up to 12 seconds, of the first level spell that begins within three
+     seconds of her arrival, on the rotor as she imagines it. How she imagines it turning, and how a
+     blade's slope is worked out, are only tested: against a plain model that shares no code with
+     them, and against what then really happens.
+   - She can't foresee a gust or a hand. Her forecast goes only by the rotor as it is, the steady
+     wind, where she is, and whether a blade is held. No gust changes the steady wind.
+   - Her decision from standing is to clamber just when the best perch is another and would last 1.2
+     seconds. She begins no stride while she's clinging on. When she stops to decide, that she
+     doesn't while she's asleep, and just when she breaks off circling to land are only tested.
 4. **Her weight acts on the turbine only while she's touching it.** In any step that ends with no
    foot on it, the turbine moves exactly as it would with no load. She has a foot on it just when
-   she's resting, clambering or hanging. That her weight does act then, and that her body is within
-   a leg's stretch of the perch, are only tested.
-5. **She never takes hold from the air of a perch that's moving faster than 13 m/s.** That she can
-   catch one at exactly 13, and what follows a miss, are only tested.
-6. **While her tail is held or tugged, she begins no stride and no landing, and doesn't land.** That
-   she finishes the stride that she's in, and sets out again once she's free, are only tested. So is
-   the way from a pointer, a button or a key to her tail, and how long a tug lasts.
-7. **No hang by one foot lasts 4 seconds, whatever is done to her.** Those are her own seconds,
-   which slow motion and a pause stretch. How and when she ends a hang within that time is only
-   tested.
+   she's resting, clambering or hanging, and then nothing but her feet holds her weight up. Each
+   gripping foot puts a load on its own perch, the loads add up to the force on her feet (to within
+   a billionth of a newton), and the turbine's step is given just those loads. How far they turn the
+   rotor and bend the blades and the tower, and that her body stays within a leg's stretch of the
+   perch, are only tested.
+5. **She never takes hold from the air of a perch that's moving faster than 13 m/s.** With her tail
+   free, a landing on one ends in a miss. At 13 m/s or less she takes hold if she's within 2.8
+   meters, though the jolt may tear her off at once. That her flight gets her there, and what
+   follows a miss, are only tested.
+6. **While her tail is held or tugged, she begins no stride and no landing, and doesn't land.** She
+   finishes the stride that she's in and waits there, unless she's torn off. A tug starts with 0.9
+   seconds to run, and nothing else that the hand does cuts it short. That it then lasts that long,
+   that she sets out again once she's free, and the way from a pointer, a button or a key to her
+   tail, are only tested.
+7. **No hang by one foot lasts 4 seconds, whatever is done to her.** That holds of every world that
+   the page can have, both by her own clock and by a count of the world's steps, at 120 a second.
+   Her decision in a hang is the one that the next section gives, but when she stops to make it is
+   only tested. So is that the page takes 120 steps a second, and slow motion and a pause stretch
+   those seconds.
 
 Everything else is only tested: the motion of the rotor, blades and tower, her flight, the drawing,
-the readings and the controls. One test does random things to her, and checks that nothing flies
-apart and that she's asleep again within 90 seconds of being left in a light breeze.
+the readings and the controls. Two tests do random things to her. One checks that the turbine bears
+all of her weight that isn't accelerating her. The other checks that nothing flies apart, and that
+she's asleep again within 90 seconds of being left in a light breeze.
 
 ## What the brief left open
 
@@ -56,23 +82,28 @@ apart and that she's asleep again within 90 seconds of being left in a light bre
 - The 13 m/s applies when she picks a perch, and again when she takes hold. If it's faster by then
   she misses it, circles and picks again, and the caption says so for about two seconds.
 - Her forecast covers up to 12 seconds of level time, and she'll wait three for that to begin. It
-  counts her own weight, but can't foresee a gust or a hand. Of equal perches she takes the nearest,
-  or from the air the one closest to the hub.
+  counts her own weight, but can't foresee a gust or a hand. She expects a rotor that's held to go
+  on just as it is. Of equal perches she takes the nearest, or from the air the one closest to the
+  hub.
 - If even the best perch would last under 1.2 seconds, she doesn't clamber. Once her own has tipped
-  she hangs by one foot. If a perch in reach becomes worth having, she hauls herself back onto both
-  feet on her own perch. Otherwise she lets go after 3.5 seconds and a moment to think. A hand on
-  her tail doesn't lengthen a hang, and too much force tears her off at any moment.
+  she hangs by one foot. After 1.2 seconds of that, if a perch in reach is worth having, she hauls
+  herself back onto both feet on her own perch. Otherwise she lets go after 3.5 seconds and a moment
+  to think. A hand on her tail doesn't lengthen a hang, and too much force tears her off at any
+  moment.
 - If her tail is held, she breaks off a landing, or finishes her stride and waits there on both
   feet. Once it's free, she picks afresh from where she is. A tug, by button, key or tap, counts as
   holding it for the 0.9 seconds that it lasts.
-- She chooses nothing new while she's asleep or clinging on. In the air she passes in front of the
-  turbine, and never collides with it.
+- She chooses nothing new while she's asleep or clinging on, except to end a hang. In the air she
+  passes in front of the turbine, and never collides with it.
 - The turbine is far springier than a real one, and faces you though the wind blows from the left.
 
 ## The code
 
 - site/src/rules has the simulation, with no vars or views. Start at world.stet, which steps it 120
-  times a second. The rules above are there and in wyvern.stet, feet.stet and choice.stet.
+  times a second. The rules above are there and in wyvern.stet, mind.stet, choice.stet,
+  forecast.stet, perch.stet, feet.stet and hand.stet.
+- forecast.tests has the plain model of her forecast, with its own copy of the physics. A deliberate
+  change to the rotor, her weight or her wings has to be made there too.
 - site/src/play.stet has the page's state and its frame loop, and site/src/views draws it.
 
 It uses Stet's look, icons, shortcuts, toasts and tooltips. It leaves out extra/zoomable and
