@@ -129,6 +129,27 @@ test "a tug has her tail for 0.9 seconds, whatever else the hand does meanwhile"
   expect frames[108..].all(frame => frame.surroundings().tail_pull is none)
 }
 
+test "three tugs tear her off even with a hand resting on her tail, whichever came first" {
+  is_hand_first = each(true, false)
+  var world = World()
+  if is_hand_first { grab(edit world, world.figure.tail.tip()) }
+  for _ in 0..3 { world.hand.tug_tail() }
+  if not is_hand_first { grab(edit world, world.figure.tail.tip()) }
+  expect is_torn_off(film(edit world, 0.9))
+}
+
+test "a tug adds 10 kN to a hand that's hauling on her tail, up to 30 kN in all" {
+  (meters, newtons) = each((1.0, 16000.0), (4.0, 30000.0))
+  var world = World()
+  grab(edit world, world.figure.position)
+
+  // Her trunk has 3.2 m of slack, and this is the way that a tug pulls.
+  way = xy(-0.6, 0.8)
+  world.hand.move_to(world.figure.position + way * (3.2 + meters))
+  world.hand.tug_tail()
+  expect world.surroundings().tail_pull is some(pull) and pull.distance_to(way * newtons) < 0.001
+}
+
 test "a tap on a blade or the tower is no tug" {
   var world = World()
   grab(edit world, each(world.turbine.blade_point(1, 9.0), xy(0.0, -5.0)))
