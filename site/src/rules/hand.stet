@@ -41,9 +41,9 @@ pub type Hand {
   fling: Fling? = none,
   tug: Tug? = none,
 }
-  // Only time ends a tug.
+  // Only time runs a tug down. Anything else leaves it as it was, or starts a new one.
   claim every method except [advance] {
-    if old @tug is not none { @tug is not none }
+    identical(@tug, old @tug) or (@tug is some(tug) and tug.seconds_left == 0.9)
   }
 
 pub fn Hand.new() -> Hand { Hand {} }
@@ -109,6 +109,7 @@ pub fn Hand.fling_rotor(edit self, direction: F64, turbine: Turbine) {
 
 pub fn Hand.tug_tail(edit self) {
   claim @tug is some(tug) and tug.seconds_left == 0.9
+  claim identical(@tug?.pull, some(min((old @tug?.pull else 0.0) + 10000.0, 30000.0)))
 
   @tug = Tug { pull: min((@tug?.pull else 0.0) + tug_pull, most_pull), seconds_left: tug_seconds }
 }
@@ -167,6 +168,13 @@ pub spec fn Hand.has_her_tail(self) -> Bool { @hold is some(:tail(_, _)) or @tug
 // The force on her body, or none if nobody has her tail.
 pub fn Hand.tail_pull(self, body: Motion, figure: Figure) -> Vector? {
   claim (result is not none) == @has_her_tail()
+
+  // She feels the whole of a tug, whatever the hand has hold of. Only a haul on her tail alters it.
+  spec is_hauling =
+    @hold is some(:tail(_, slack)) and not (body.position.distance_to(@position) <= slack)
+  claim if @tug is some(tug) and not is_hauling {
+    identical(result, some(xy(-0.6 * figure.facing, 0.8) * tug.pull))
+  }
 
   some(:tail(_, slack)) = @hold else return @tug.map(tug => tug_direction(figure) * tug.pull)
   line = @position - body.position
