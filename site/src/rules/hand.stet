@@ -176,11 +176,13 @@ pub fn Hand.tail_pull(self, body: Motion, figure: Figure) -> Vector? {
     identical(result, some(xy(-0.6 * figure.facing, 0.8) * tug.pull))
   }
 
-  some(:tail(_, slack)) = @hold else return @tug.map(tug => tug_direction(figure) * tug.pull)
+  tugging = @tug.map(tug => tug_direction(figure) * tug.pull)
+  some(:tail(_, slack)) = @hold else return tugging
   line = @position - body.position
-  if line.length() <= slack { return Vector {} }
+  if line.length() <= slack { return tugging else Vector {} }
   tension = 6000.0 * (line.length() - slack) - 800.0 * body.velocity.along(line.with_length(1.0))
-  line.with_length(tension.clamp(0.0, most_pull))
+  hauling = line.with_length(tension.clamp(0.0, most_pull))
+  (hauling + (tugging else Vector {})).limited_to(most_pull)
 }
 
 pub fn Hand.grasp_on_tail(self, figure: Figure) -> Grasp? {
