@@ -144,6 +144,17 @@ test "a tap on her tail tugs it, but letting go of it after a while doesn't" {
   expect tab.has_text(css(".speed"), "Reversed") == is_tap
 }
 
+test "in slow motion, letting go of her tail after most of a second isn't a tug" {
+  tab = open_page()
+  tab.click("Slow motion")
+  point_at(tab, tail_tip(tab))
+  tab.pointer_down()
+  wait(800ms)
+  tab.pointer_up()
+  wait(2s)
+  expect tab.texts(css(".speed dt")) == ["Stalled"]
+}
+
 test "a touch on her tail that's interrupted isn't a tug" {
   tab = open_page()
   tab.finger_down(css(scene), tail_tip(tab).x, tail_tip(tab).y)
