@@ -155,6 +155,22 @@ test "in slow motion, letting go of her tail after most of a second isn't a tug"
   expect tab.texts(css(".speed dt")) == ["Stalled"]
 }
 
+test "a tap is under a quarter of the visitor's second, however fast the world is going" {
+  set_time_limit(120s)
+  keys = each(["s"][..], ["p"][..], ["s", "p"][..], ["m"][..])
+  held_for = each(240ms, 260ms)
+  tab = open_page()
+  wait(1s)
+  point_at(tab, tail_tip(tab))
+  tab.pointer_down()
+  for key in keys { tab.press(key) }
+  wait(held_for)
+  tab.pointer_up()
+  for key in keys { tab.press(key) }
+  wait(700ms)
+  expect tab.has_text(css(".speed"), "Reversed") == (held_for < 250ms)
+}
+
 test "a touch on her tail that's interrupted isn't a tug" {
   tab = open_page()
   tab.finger_down(css(scene), tail_tip(tab).x, tail_tip(tab).y)
