@@ -34,6 +34,9 @@ var spare_seconds = 0.0
 // The pointer that has hold of something. Any other fingers are ignored until it lets go.
 var holding_pointer: Int? = none
 
+// When it took hold, in milliseconds.
+var held_since = 0.0
+
 pub live is_holding = @holding_pointer is not none
 pub live can_grab = hold_at(@world.hand.position, @world.turbine, @world.figure) is not none
 
@@ -86,11 +89,12 @@ task drop_on_blur {
   }
 }
 
-pub fn press(pointer: Int, point: Vector) {
+pub fn press(pointer: Int, point: Vector, time_stamp: F64) {
   if @is_holding { return }
   @world.hand.grab(point, @world.turbine, @world.figure)
   if @world.hand.hold is none { return }
   @holding_pointer = pointer
+  @held_since = time_stamp
   @has_grabbed = true
   @is_paused = false
 }
@@ -99,9 +103,9 @@ pub fn move(pointer: Int, point: Vector) {
   if @holding_pointer is none or @holding_pointer == pointer { @world.hand.move_to(point) }
 }
 
-pub fn release(pointer: Int) {
+pub fn release(pointer: Int, time_stamp: F64) {
   if @holding_pointer != pointer { return }
-  @world.hand.release(@world.turbine)
+  @world.hand.release(@world.turbine, (time_stamp - @held_since) / 1000.0)
   @holding_pointer = none
 }
 

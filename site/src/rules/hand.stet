@@ -37,7 +37,6 @@ data Tug { pull: F64, seconds_left: F64 }
 pub type Hand {
   pub readonly hold: Hold? = none,
   pub readonly position: Vector = Vector {},
-  held_seconds: F64 = 0.0,
   fling: Fling? = none,
   tug: Tug? = none,
 }
@@ -83,19 +82,19 @@ pub fn hold_at(point: Vector, turbine: Turbine, figure: Figure) -> Hold? {
 pub fn Hand.grab(edit self, point: Vector, turbine: Turbine, figure: Figure) {
   @position = point
   @hold = hold_at(point, turbine, figure)
-  @held_seconds = 0.0
   if @is_holding_rotor() { @fling = none }
 }
 
 pub fn Hand.move_to(edit self, point: Vector) { @position = point }
 
-// A blade that's let go on the move is flung, and a tap on her tail is a tug.
-pub fn Hand.release(edit self, turbine: Turbine) {
+// A blade that's let go on the move is flung, and a tap on her tail is a tug. `held_seconds` is by
+// the visitor's clock, since the world's can be slowed or paused.
+pub fn Hand.release(edit self, turbine: Turbine, held_seconds: F64) {
   if @dragged_spin(turbine) is some(spin) and spin.abs() > 0.5 {
     @fling = Fling { spin, torque: most_torque, seconds_left: 0.45 }
   }
 
-  if @hold is some(:tail(_, _)) and @held_seconds < tap_seconds { @tug_tail() }
+  if @hold is some(:tail(_, _)) and held_seconds < tap_seconds { @tug_tail() }
   @drop()
 }
 
@@ -123,7 +122,6 @@ pub fn Hand.advance(edit self, seconds: F64) {
     @tug is none
   }
 
-  @held_seconds += seconds
   if edit @fling is some(fling) { fling.seconds_left -= seconds }
   if edit @tug is some(tug) { tug.seconds_left -= seconds }
   if @fling is some(fling) and fling.seconds_left <= 0.0 { @fling = none }

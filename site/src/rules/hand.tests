@@ -36,7 +36,7 @@ test "a blade that's moved gently follows the hand without waking her, and isn't
   expect drag_blade(edit world, -0.4, 2.0).all(frame => frame.wyvern.is_asleep())
   _ = film(edit world, 1.0)
   expect world.turbine.blade_point(1, 9.0).distance_to(world.hand.position) < 0.3
-  world.hand.release(world.turbine)
+  world.hand.release(world.turbine, 3.0)
   expect film(edit world, 1.0).all(frame => frame.turbine.rotor.spin.abs() < 0.1)
 }
 
@@ -44,7 +44,7 @@ test "a quick flick spins the rotor that way, and throws her off" {
   direction = each(1.0, -1.0)
   var world = World()
   _ = drag_blade(edit world, direction, 0.15)
-  world.hand.release(world.turbine)
+  world.hand.release(world.turbine, 0.15)
   expect film(edit world, 1.0).any(frame => direction * frame.turbine.rotor.spin > 2.5)
   expect not world.wyvern.feet.is_touching()
 }
@@ -67,7 +67,7 @@ test "taking her tail wakes her, and pulling it hard tears her off" {
   // She can't land until it's let go, and it stays in the hand.
   expect film(edit world, 15.0).all(frame => frame.wyvern.activity.goal() is none)
   expect world.figure.tail.tip().distance_to(world.hand.position) < 0.6
-  world.hand.release(world.turbine)
+  world.hand.release(world.turbine, 17.0)
   expect film(edit world, 15.0).any(frame => frame.wyvern.feet.is_touching())
 }
 
@@ -89,7 +89,7 @@ test "a tower that's pulled over and let go swings back past upright" {
   world.hand.move_to(xy(4.0, -6.0))
   _ = film(edit world, 3.0)
   expect world.turbine.tower.offset > 1.5
-  world.hand.release(world.turbine)
+  world.hand.release(world.turbine, 3.0)
   expect film(edit world, 2.0).any(frame => frame.turbine.tower.offset < -1.0)
 }
 
@@ -121,7 +121,7 @@ test "a tug has her tail for 0.9 seconds, whatever else the hand does meanwhile"
   var frames = film(edit world, 0.3)
   grab(edit world, xy(0.0, -5.0))
   frames.append(film(edit world, 0.3))
-  world.hand.release(world.turbine)
+  world.hand.release(world.turbine, 0.3)
   frames.append(film(edit world, 0.6))
 
   // Rounding decides the 108th step, which ends at exactly 0.9 seconds.
@@ -154,7 +154,7 @@ test "a tap on a blade or the tower is no tug" {
   var world = World()
   grab(edit world, each(world.turbine.blade_point(1, 9.0), xy(0.0, -5.0)))
   expect world.hand.hold is not none
-  world.hand.release(world.turbine)
+  world.hand.release(world.turbine, 0.0)
   expect world.surroundings().tail_pull is none
 }
 
@@ -162,6 +162,6 @@ test "catching a blade ends a fling" {
   var world = World()
   world.hand.fling_rotor(1.0, world.turbine)
   grab(edit world, world.turbine.blade_point(1, 9.0))
-  world.hand.release(world.turbine)
+  world.hand.release(world.turbine, 0.0)
   expect world.hand.push(world.turbine) == Push {}
 }

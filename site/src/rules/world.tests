@@ -105,6 +105,7 @@ type Mischief =
   | grab_tower
   | drag(Across, Up)
   | release
+  | end_a_tap
 
 fn World.suffer(edit self, mischief: Mischief) {
   match mischief {
@@ -116,7 +117,8 @@ fn World.suffer(edit self, mischief: Mischief) {
     :grab_tail => @hand.grab(@figure.tail.tip(), @turbine, @figure)
     :grab_tower => @hand.grab(xy(0.0, -5.0), @turbine, @figure)
     :drag(x, height) => @hand.move_to(xy(F64(x), -F64(height)))
-    :release => @hand.release(@turbine)
+    :release => @hand.release(@turbine, 1.0)
+    :end_a_tap => @hand.release(@turbine, 0.1)
   }
 }
 
@@ -293,7 +295,7 @@ test "with her tail held she finishes her stride, and begins no other until it's
 test "a tug or a tap keeps her from her next stride for as long as it lasts" {
   var world = in_mid_stride()
   _ = film(edit world, 0.45)
-  for mischief in each([Mischief.tug][..], [Mischief.grab_tail, :release][..]) {
+  for mischief in each([Mischief.tug][..], [Mischief.grab_tail, :end_a_tap][..]) {
     world.suffer(mischief)
   }
 
