@@ -1,6 +1,6 @@
 import ./feet
 import ./vector { heading }
-import ./world { World, asleep_on_tip, film }
+import ./world { World, asleep_on_tip, film, spinning_at }
 
 fn grab(edit world: World, point: Vector) { world.hand.grab(point, world.turbine, world.figure) }
 
@@ -47,6 +47,23 @@ test "a quick flick spins the rotor that way, and throws her off" {
   world.hand.release(world.turbine, 0.15)
   expect film(edit world, 1.0).any(frame => direction * frame.turbine.rotor.spin > 2.5)
   expect not world.wyvern.feet.is_touching()
+}
+
+test "a click on a spinning blade doesn't fling it backward" {
+  var world = spinning_at(2.3)
+  grab(edit world, world.turbine.blade_point(1, 9.0))
+  _ = film(edit world, 0.2)
+  world.hand.release(world.turbine, 0.2)
+  expect film(edit world, 0.5).all(frame => frame.turbine.rotor.spin > 0.0)
+}
+
+test "a blade that's whirled faster than it can follow still goes the way that it's whirled" {
+  direction = each(1.0, -1.0)
+  var world = World()
+  _ = drag_blade(edit world, direction * 6.0, 0.5)
+  world.hand.release(world.turbine, 0.5)
+  _ = film(edit world, 0.4)
+  expect direction * world.turbine.rotor.spin > 4.0
 }
 
 test "a flick that's interrupted isn't followed through" {

@@ -26,6 +26,15 @@ pub fn asleep_on_tip() -> World {
   world
 }
 
+// She's far away, and the rotor is turning freely.
+pub fn spinning_at(spin: F64) -> World {
+  var world = World()
+  world.turbine.rotor.spin = spin
+  world.wyvern = Wyvern { body: body.Motion { position: xy(-40.0, -30.0) } }
+  world.figure = Figure(world.wyvern, world.surroundings())
+  world
+}
+
 // She has just been thrown off a rotor that's spinning hard.
 fn thrown_off(setting: WindSpeed) -> World {
   var world = in_wind(setting)
