@@ -66,6 +66,48 @@ test "a blade that's whirled faster than it can follow still goes the way that i
   expect direction * world.turbine.rotor.spin > 4.0
 }
 
+// These are in tenths of a radian a second. The rotor never does 7, and a hand can do three turns.
+type RotorSpeed = Int where -70 <= it <= 70
+type HandSpeed = Int where -200 <= it <= 200
+type DragTenths = Int where 1 <= it <= 40
+
+// Takes a blade, and circles the hub at a steady `rate`, with a move at every step.
+fn circle_hub(edit world: World, rate: F64, tenths: DragTenths) -> List<World> {
+  start = world.turbine.rotor.blade_angle(1)
+  grab(edit world, xy(0.0, -22.0) + heading(start) * 9.0)
+  var frames = List<World>()
+  for step in 1..=12 * tenths {
+    world.hand.move_to(xy(0.0, -22.0) + heading(start + rate * F64(step) / 120.0) * 9.0)
+    frames.append(film(edit world, 1.0 / 120.0))
+  }
+
+  world.hand.release(world.turbine, F64(tenths) / 10.0)
+  frames
+}
+
+test "however the rotor was turning, it's only flung by a hand that's moving, and that way" (
+  spin: RotorSpeed,
+  speed: HandSpeed,
+  tenths: DragTenths,
+) {
+  for rate in [F64(speed) / 10.0, F64(speed) / 100.0, 0.0] {
+    var world = spinning_at(F64(spin) / 10.0)
+    _ = circle_hub(edit world, rate, tenths)
+    if world.hand.fling is some(fling) { expect rate.abs() > 0.4 and fling.spin * rate > 0.0 }
+  }
+}
+
+test "from rest, a rotor never turns against a brisk hand, and is flung when that lets go" (
+  speed: HandSpeed,
+  tenths: DragTenths,
+) {
+  direction = if speed < 0 { -1.0 } else { 1.0 }
+  rate = direction * 2.0 + F64(speed) / 10.0
+  var world = spinning_at(0.0)
+  expect circle_hub(edit world, rate, tenths).all(frame => frame.turbine.rotor.spin * rate > 0.0)
+  expect world.hand.fling is some(fling) and fling.spin * rate > 0.0
+}
+
 test "a flick that's interrupted isn't followed through" {
   var world = World()
   _ = drag_blade(edit world, 1.0, 0.15)
