@@ -100,7 +100,9 @@ pub fn press(pointer: Int, point: Vector, time_stamp: F64) {
 }
 
 pub fn move(pointer: Int, point: Vector) {
-  if @holding_pointer is none or @holding_pointer == pointer { @world.hand.move_to(point) }
+  if @holding_pointer is none or @holding_pointer == pointer {
+    @world.hand.move_to(point, @world.turbine)
+  }
 }
 
 pub fn release(pointer: Int, time_stamp: F64) {

@@ -20,6 +20,18 @@ test "a blade follows the pointer that drags it" {
   expect not is_holding(tab)
 }
 
+test "a blade that's flicked with the pointer spins on after it's let go" {
+  tab = open_page()
+  point_at(tab, blade_tip(tab))
+  tab.pointer_down()
+  point_at(tab, xy(10.0, -22.0))
+  wait(50ms)
+  tab.pointer_up()
+  wait(500ms)
+  expect tab.texts(css(".speed dt")) == ["Turning"]
+  expect tab.texts(css(".speed dd")) is [reading] and (reading.cut(' ').0.to_int() else 0) > 25
+}
+
 test "pressing on the sky takes hold of nothing" {
   tab = open_page()
   point_at(tab, xy(15.0, -14.0))

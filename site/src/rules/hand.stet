@@ -1,4 +1,5 @@
 // The visitor's hand, which can hold a blade, the tower or her tail, and can fling or tug.
+import math { tau }
 import ./body { Motion }
 import ./figure { Figure }
 import ./perch { Blade, blade_count }
@@ -14,6 +15,12 @@ const reach = 2.2
 const fastest_spin = 4.5
 const most_torque = 8.0 * inertia
 
+// A held blade closes its gap to the hand at this rate, per second.
+const chasing_rate = 5.0
+
+// A hand or a blade that's slower than this, in radians a second, is let go without a fling.
+const slowest_fling = 0.5
+
 // A fling without a drag is gentler, so that she has a chance of riding it out.
 const gentle_torque = 3.0 * inertia
 
@@ -25,11 +32,9 @@ const tug_pull = 10000.0
 const tug_seconds = 0.9
 const tap_seconds = 0.25
 
-// Each hold remembers how it was first taken, so that taking it jerks nothing.
-pub type Hold =
-  | blade(blade: Blade, angle_offset: F64)
-  | tower(x_offset: F64)
-  | tail(joint: Int, slack: F64)
+// Each hold remembers how it was first taken, so that taking it jerks nothing. A blade's `aim` is
+// the angle that the hand has led it to, counting whole turns.
+pub type Hold = blade(blade: Blade, aim: F64) | tower(x_offset: F64) | tail(joint: Int, slack: F64)
 
 data Fling { spin: F64, torque: F64, seconds_left: F64 }
 data Tug { pull: F64, seconds_left: F64 }
@@ -37,6 +42,8 @@ data Tug { pull: F64, seconds_left: F64 }
 pub type Hand {
   pub readonly hold: Hold? = none,
   pub readonly position: Vector = Vector {},
+  // How fast it has lately been going round the hub, in radians a second.
+  spin: F64 = 0.0,
   fling: Fling? = none,
   tug: Tug? = none,
 }
@@ -64,9 +71,8 @@ pub fn hold_at(point: Vector, turbine: Turbine, figure: Figure) -> Hold? {
 
   for meters in 1..=blade_length.to_int_clamped() {
     for blade in 0..blade_count {
-      angle_offset = bearing(point) - turbine.rotor.blade_angle(blade)
       distance = turbine.blade_point(blade, F64(meters)).distance_to(point)
-      options.push((distance, :blade(blade, angle_offset)))
+      options.push((distance, :blade(blade, turbine.rotor.blade_angle(blade))))
     }
   }
 
@@ -82,15 +88,28 @@ pub fn hold_at(point: Vector, turbine: Turbine, figure: Figure) -> Hold? {
 pub fn Hand.grab(edit self, point: Vector, turbine: Turbine, figure: Figure) {
   @position = point
   @hold = hold_at(point, turbine, figure)
+  @spin = 0.0
   if @is_holding_rotor() { @fling = none }
 }
 
-pub fn Hand.move_to(edit self, point: Vector) { @position = point }
+pub fn Hand.move_to(edit self, point: Vector, turbine: Turbine) {
+  turn = wrapped(bearing(point) - bearing(@position))
+  @position = point
+  some(:blade(blade, aim)) = @hold else return
+  @spin += chasing_rate * turn
 
-// A blade that's let go on the move is flung, and a tap on her tail is a tug. `held_seconds` is by
-// the visitor's clock, since the world's can be slowed or paused.
+  // A blade that has been well and truly lapped is let off the lap, so that it stops soon after the
+  // hand does.
+  lag = aim + turn - turbine.rotor.blade_angle(blade)
+  lap = if lag.abs() > tau + 1.0 { tau.copysign(lag) } else { 0.0 }
+  @hold = :blade(blade, aim + turn - lap)
+}
+
+// A blade that's let go by a moving hand is flung, and a tap on her tail is a tug. `held_seconds`
+// is by the visitor's clock, since the world's can be slowed or paused.
 pub fn Hand.release(edit self, turbine: Turbine, held_seconds: F64) {
-  if @dragged_spin(turbine) is some(spin) and spin.abs() > 0.5 {
+  // A blade that has overshot the hand is being pulled back, and that's no fling.
+  if @dragged_spin(turbine) is some(spin) and min(spin.abs(), @spin * spin.sign()) > slowest_fling {
     @fling = Fling { spin, torque: most_torque, seconds_left: 0.45 }
   }
 
@@ -122,6 +141,7 @@ pub fn Hand.advance(edit self, seconds: F64) {
     @tug is none
   }
 
+  @spin -= chasing_rate * @spin * seconds
   if edit @fling is some(fling) { fling.seconds_left -= seconds }
   if edit @tug is some(tug) { tug.seconds_left -= seconds }
   if @fling is some(fling) and fling.seconds_left <= 0.0 { @fling = none }
@@ -132,9 +152,8 @@ pub fn Hand.is_holding_rotor(self) -> Bool { @hold is some(:blade(_, _)) }
 
 // A held blade chases the hand, and the further behind it is, the faster it goes.
 fn Hand.dragged_spin(self, turbine: Turbine) -> F64? {
-  some(:blade(blade, angle_offset)) = @hold else return none
-  lag = bearing(@position) - angle_offset - turbine.rotor.blade_angle(blade)
-  (5.0 * wrapped(lag)).clamp(-fastest_spin, fastest_spin)
+  some(:blade(blade, aim)) = @hold else return none
+  (chasing_rate * (aim - turbine.rotor.blade_angle(blade))).clamp(-fastest_spin, fastest_spin)
 }
 
 pub fn Hand.push(self, turbine: Turbine) -> Push {

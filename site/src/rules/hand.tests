@@ -10,7 +10,10 @@ fn drag_blade(edit world: World, angle: F64, seconds: F64) -> List<World> {
   grab(edit world, world.turbine.blade_point(1, 9.0))
   var frames = List<World>()
   for i in 1..=10 {
-    world.hand.move_to(world.turbine.hub() + heading(start + angle * F64(i) / 10.0) * 9.0)
+    world.hand.move_to(
+      world.turbine.hub() + heading(start + angle * F64(i) / 10.0) * 9.0,
+      world.turbine,
+    )
     frames.append(film(edit world, seconds / 10.0))
   }
 
@@ -66,6 +69,21 @@ test "a blade that's whirled faster than it can follow still goes the way that i
   expect direction * world.turbine.rotor.spin > 4.0
 }
 
+test "a whirled blade that's still held comes to the hand within three seconds, and isn't flung" {
+  var world = spinning_at(0.0)
+  grab(edit world, world.turbine.blade_point(1, 9.0))
+  start = world.turbine.rotor.blade_angle(1)
+  for step in 1..=each(100, 300, 600) {
+    world.hand.move_to(xy(0.0, -22.0) + heading(start + 0.15 * F64(step)) * 9.0, world.turbine)
+    world.step()
+  }
+
+  _ = film(edit world, 3.0)
+  expect world.turbine.blade_point(1, 9.0).distance_to(world.hand.position) < 1.0
+  world.hand.release(world.turbine, 4.0)
+  expect world.hand.fling is none
+}
+
 // These are in tenths of a radian a second. The rotor never does 7, and a hand can do three turns.
 type RotorSpeed = Int where -70 <= it <= 70
 type HandSpeed = Int where -200 <= it <= 200
@@ -77,7 +95,10 @@ fn circle_hub(edit world: World, rate: F64, tenths: DragTenths) -> List<World> {
   grab(edit world, xy(0.0, -22.0) + heading(start) * 9.0)
   var frames = List<World>()
   for step in 1..=12 * tenths {
-    world.hand.move_to(xy(0.0, -22.0) + heading(start + rate * F64(step) / 120.0) * 9.0)
+    world.hand.move_to(
+      xy(0.0, -22.0) + heading(start + rate * F64(step) / 120.0) * 9.0,
+      world.turbine,
+    )
     frames.append(film(edit world, 1.0 / 120.0))
   }
 
@@ -120,7 +141,7 @@ test "taking her tail wakes her, and pulling it hard tears her off" {
   grab(edit world, world.figure.tail.tip())
   expect not is_torn_off(film(edit world, 1.0)) and not world.wyvern.is_asleep()
 
-  world.hand.move_to(xy(-22.0, -26.0))
+  world.hand.move_to(xy(-22.0, -26.0), world.turbine)
   expect is_torn_off(film(edit world, 1.0))
 
   // She can't land until it's let go, and it stays in the hand.
@@ -145,7 +166,7 @@ test "one tug reverses the rotor, and three at once tear her off" {
 test "a tower that's pulled over and let go swings back past upright" {
   var world = World()
   grab(edit world, xy(0.0, -6.0))
-  world.hand.move_to(xy(4.0, -6.0))
+  world.hand.move_to(xy(4.0, -6.0), world.turbine)
   _ = film(edit world, 3.0)
   expect world.turbine.tower.offset > 1.5
   world.hand.release(world.turbine, 3.0)
@@ -204,7 +225,7 @@ test "a tug adds 10 kN to a hand that's hauling on her tail, up to 30 kN in all"
 
   // Her trunk has 3.2 m of slack, and this is the way that a tug pulls.
   way = xy(-0.6, 0.8)
-  world.hand.move_to(world.figure.position + way * (3.2 + meters))
+  world.hand.move_to(world.figure.position + way * (3.2 + meters), world.turbine)
   world.hand.tug_tail()
   expect world.surroundings().tail_pull is some(pull) and pull.distance_to(way * newtons) < 0.001
 }
