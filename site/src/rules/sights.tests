@@ -1,6 +1,6 @@
 // Each of these follows a sight's own tip.
 import ./vector { heading, xy }
-import ./world { film }
+import ./world { film, leaning_by }
 
 data Visit { world: World = World(), spotter: Spotter = Spotter(), seen: Set<Sight> = Set() }
 
@@ -80,4 +80,27 @@ test "a gale lights the village, and she only sleeps in it if the rotor is held"
   visit.world.wind.setting = 17
   if is_held { visit.wheel(0.0, 10.0) } else { visit.watch(10.0) }
   expect visit.seen.has(:gale_nap) == is_held and visit.seen.has(:village_lit) != is_held
+}
+
+test "a nap in a gale counts with no hand on the rotor, so a keyboard alone can earn it" {
+  var visit = Visit {}
+  visit.watch(each(0.0, 5.0))
+  visit.world.wind.setting = 17
+  for _ in 0..300 { visit.watch(1.0) }
+  expect visit.seen.has(:gale_nap)
+}
+
+test "a hang counts even if she hauls herself up before she has swung right down" {
+  var visit = Visit {}
+  visit.watch(9.0)
+  visit.world.wind.setting = 12
+  visit.watch(30.0)
+  expect visit.seen.has(:dangling)
+}
+
+test "the tower and the village count as soon as the readings show 2.5 m and 30 kW" {
+  // These show as 2.4 m and 29 kW, and then as 2.5 m and 30 kW.
+  (meters, kilowatts, is_seen) = each((2.44, 29.4, false), (2.46, 29.6, true))
+  world = leaning_by(meters, (kilowatts / 14.0).sqrt())
+  expect Spotter().sees(each(Sight.tower_bent, Sight.village_lit), world) == is_seen
 }

@@ -35,6 +35,12 @@ pub fn spinning_at(spin: F64) -> World {
   world
 }
 
+pub fn leaning_by(meters: F64, spin: F64) -> World {
+  var world = spinning_at(spin)
+  world.turbine.tower.offset = meters
+  world
+}
+
 // She has just been thrown off a rotor that's spinning hard.
 fn thrown_off(setting: WindSpeed) -> World {
   var world = in_wind(setting)
