@@ -1,6 +1,6 @@
 // Each of these follows a sight's own tip.
 import ./vector { heading, xy }
-import ./world { film, leaning_by }
+import ./world { Mischief, film, film_after, leaning_by }
 
 data Visit { world: World = World(), spotter: Spotter = Spotter(), seen: Set<Sight> = Set() }
 
@@ -103,4 +103,34 @@ test "the tower and the village count as soon as the readings show 2.5 m and 30 
   (meters, kilowatts, is_seen) = each((2.44, 29.4, false), (2.46, 29.6, true))
   world = leaning_by(meters, (kilowatts / 14.0).sqrt())
   expect Spotter().sees(each(Sight.tower_bent, Sight.village_lit), world) == is_seen
+}
+
+// A figure as the readings print it.
+fn reading(value: F64, places: Int) -> F64 {
+  value.to_fixed(places).to_float() else panic("{value} isn't a number")
+}
+
+test "whatever is done to her, the list agrees with what the page shows" (
+  script: List<(Mischief, u8)>,
+) {
+  set_time_limit(120s)
+  var world = World(), spotter = Spotter(), gale_steps = 0
+  for (mischief, pause) in script {
+    for frame in film_after(edit world, mischief, pause) {
+      spotter.observe(frame)
+      expect spotter.sees(:dangling, frame) == (frame.wyvern.activity is :hanging(_))
+      expect spotter.sees(:tower_bent, frame)
+        == (reading(frame.turbine.tower.offset.abs(), 1) >= 2.5)
+      expect spotter.sees(:village_lit, frame)
+        == (reading(frame.turbine.rotor.kilowatts(), 0) >= 30.0)
+
+      // A gale that has only just risen may not have woken her yet, and that's no nap.
+      gale_steps = if frame.wind.steady > 16.9 { gale_steps + 1 } else { 0 }
+      if gale_steps > 240 {
+        expect spotter.sees(:gale_nap, frame) == frame.wyvern.is_asleep()
+      }
+
+      if gale_steps < 240 { expect not spotter.sees(:gale_nap, frame) }
+    }
+  }
 }

@@ -107,10 +107,10 @@ test "a perch that she expects to stay level does, if no gust comes" {
   expect checked > 10
 }
 
-type Across = Int where -60 <= it <= 60
-type Up = Int where -10 <= it <= 60
+pub type Across = Int where -60 <= it <= 60
+pub type Up = Int where -10 <= it <= 60
 
-type Mischief =
+pub type Mischief =
   | set_wind(WindSpeed)
   | gust
   | fling(is_forward: Bool)
@@ -137,6 +137,11 @@ fn World.suffer(edit self, mischief: Mischief) {
   }
 }
 
+pub fn film_after(edit world: World, mischief: Mischief, hundredths: u8) -> List<World> {
+  world.suffer(mischief)
+  film(edit world, F64(hundredths) / 100.0)
+}
+
 // Each of these is also false of a number that has become NaN.
 fn expect_no_harm(world: World) {
   for load in world.wyvern.feet.loads() {
@@ -156,8 +161,7 @@ test "whatever is done to her, nothing breaks, and she goes back to sleep in the
   set_time_limit(120s)
   var world = World()
   for (mischief, pause) in script {
-    world.suffer(mischief)
-    for frame in film(edit world, F64(pause) / 100.0) { expect_no_harm(frame) }
+    for frame in film_after(edit world, mischief, pause) { expect_no_harm(frame) }
   }
 
   world.suffer(:release)
