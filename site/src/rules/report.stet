@@ -2,6 +2,7 @@
 import math { tau }
 import ./forecast { is_level }
 import ./rotor { Rotor }
+import ./turbine { Turbine }
 import ./world { World, step_seconds }
 
 pub fn rpm(rotor: Rotor) -> F64 { rotor.spin * 60.0 / tau }
@@ -12,11 +13,15 @@ pub fn rotor_state(rotor: Rotor) -> Str {
   if shown > 0.0 { "Turning" } else if shown < 0.0 { "Reversed" } else { "Stalled" }
 }
 
+// These two are rounded as they're shown, so that what goes by them agrees with the readings.
+pub fn sway(turbine: Turbine) -> F64 { turbine.tower.offset.abs().round_to(1) }
+pub fn power(rotor: Rotor) -> F64 { rotor.kilowatts().round() }
+
 pub const cottage_count = 10
 const kilowatts_per_cottage = 3.0
 
 pub fn lit_cottages(rotor: Rotor) -> Int {
-  (rotor.kilowatts() / kilowatts_per_cottage).floor().to_int_clamped(low: 0, high: cottage_count)
+  (power(rotor) / kilowatts_per_cottage).floor().to_int_clamped(low: 0, high: cottage_count)
 }
 
 // Keeps each caption up for long enough to be read.

@@ -1,6 +1,6 @@
 // Things to try to see, and how each is recognized.
 import math { tau }
-import ./report { cottage_count, lit_cottages }
+import ./report { cottage_count, lit_cottages, sway }
 import ./wind { gale }
 import ./world { World, step_seconds }
 
@@ -12,8 +12,11 @@ pub table Sight | title: Str                           | tip: Str {
   tower_bent    | "Bend the tower 2.5 meters"          | "You can drag the tower itself."
   full_circle   | "Turn a full circle with her aboard" | "Wheel the rotor round gently."
   village_lit   | "Light the whole village"            | "Ten cottages need 30 kW."
-  gale_nap      | "Get her to sleep in a gale"         | "She'll need someone to hold the rotor still."
+  gale_nap      | "Get her to sleep in a gale"         | "Hold the rotor still, or be patient at 17 m/s."
 }
+
+// A gale that has only just risen may not have woken her yet.
+const shortest_gale_seconds = 2.0
 
 // Watches the world, and remembers as much of the past as it takes to recognize a sight.
 pub type Spotter {
@@ -23,12 +26,17 @@ pub type Spotter {
   is_braking_alone: Bool = false,
   // Whether a hand has moved the rotor or her tail since the rotor was last still.
   is_meddled_with: Bool = false,
+  // How long it has been blowing a gale.
+  gale_seconds: F64 = 0.0,
 }
 
 pub fn Spotter.new() -> Spotter { Spotter {} }
 
 // This is called once after each of the world's steps.
 pub fn Spotter.observe(edit self, world: World) {
+  is_gale = world.wind.steady > F64(gale) - 0.1
+  @gale_seconds = if is_gale { @gale_seconds + step_seconds } else { 0.0 }
+
   spin = world.turbine.rotor.spin
   if world.wyvern.feet.is_touching() {
     @carried_angle += spin * step_seconds
@@ -52,12 +60,10 @@ pub fn Spotter.sees(self, sight: Sight, world: World) -> Bool {
     :shaken_loose => wyvern.activity == :falling(:torn_off)
     :stalled => @is_braking_alone and rotor.spin <= 0.0 and world.wind.setting >= 4
     :reversed => not @is_meddled_with and rotor.spin < -0.3
-    :dangling => wyvern.activity is :hanging(perch)
-      and wyvern.body.position.y > world.turbine.position_of(perch).y + 1.5
-    :tower_bent => world.turbine.tower.offset.abs() >= 2.5
+    :dangling => wyvern.activity is :hanging(_)
+    :tower_bent => sway(world.turbine) >= 2.5
     :full_circle => @carried_angle.abs() >= tau
     :village_lit => lit_cottages(rotor) == cottage_count
-    :gale_nap =>
-      wyvern.is_asleep() and world.wind.steady > F64(gale) - 0.1 and world.hand.is_holding_rotor()
+    :gale_nap => wyvern.is_asleep() and @gale_seconds >= shortest_gale_seconds
   }
 }

@@ -49,8 +49,15 @@ test "dropping the wind lets her reverse the rotor" {
 test "a strong wind soon leaves her dangling" {
   var visit = Visit {}
   visit.world.wind.setting = each(12, 13, 14)
+  var later = copy visit.world
   visit.watch(7.0)
   expect visit.seen.has(:dangling)
+
+  // She swings right down, too.
+  expect film(edit later, 7.0).any(
+    frame => frame.wyvern.activity is :hanging(perch)
+      and frame.wyvern.body.position.y > frame.turbine.position_of(perch).y + 1.5
+  )
 }
 
 test "the tower can be dragged far enough either way, but a small pull isn't enough" {
@@ -74,7 +81,7 @@ test "most of a circle isn't a full one" {
   expect visit.world.wyvern.feet.is_touching() and not visit.seen.has(:full_circle)
 }
 
-test "a gale lights the village, and she only sleeps in it if the rotor is held" {
+test "a gale lights the village, and she only sleeps through its start if the rotor is held" {
   is_held = each(true, false)
   var visit = Visit {}
   visit.world.wind.setting = 17

@@ -1,7 +1,7 @@
 // The instruments: the turbine's figures, a chart of its speed, and the strain on her feet.
 import ../play
 import ../rules/feet { Feet, grip_per_foot }
-import ../rules/report { Sample, history_size, rotor_state, rpm }
+import ../rules/report { Sample, history_size, power, rotor_state, rpm, sway }
 import ../rules/vector { xy }
 import ./paths { polyline }
 
@@ -16,11 +16,11 @@ pub view Readings() {
       </div>
       <div class="power">
         <dt>"Power"</dt>
-        <dd>{@rotor.kilowatts().to_fixed(0)} <small>" kW"</small></dd>
+        <dd>{power(@rotor).to_fixed(0)} <small>" kW"</small></dd>
       </div>
       <div class="sway">
         <dt>"Tower sway"</dt>
-        <dd>{play.world.turbine.tower.offset.abs().to_fixed(1)} <small>" m"</small></dd>
+        <dd>{sway(play.world.turbine).to_fixed(1)} <small>" m"</small></dd>
       </div>
     </dl>
     <Chart samples={play.history.samples}/>
