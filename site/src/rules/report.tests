@@ -1,3 +1,4 @@
+import ./perch { all_perches }
 import ./world { film }
 
 expect rpm(Rotor { angle: 0.0, spin: tau / 4.0 }).is_near(15.0, 1e-9)
@@ -31,4 +32,19 @@ test "no caption flashes past, unless a fall cuts it short" {
     expect steps_shown >= 84 or frame.wyvern.activity is :falling(_)
     steps_shown = 0
   }
+}
+
+test "when she lets go beside a perch that's level for a moment, the caption allows for it" {
+  var world = World()
+  world.wind.setting = 11
+  var here = world.wyvern.activity.base() else panic("she starts on a perch")
+  while world.wyvern.activity != :falling(:gave_up) {
+    here = world.wyvern.activity.base() else here
+    world.step()
+  }
+
+  expect all_perches.any(
+    perch => here.strides_to(perch) <= 5 and is_level(world.turbine.rotor, perch)
+  )
+  expect describe(world) == "Nothing in reach will stay level. She lets go."
 }
