@@ -1,5 +1,7 @@
+import ./choice
 import ./perch { all_perches }
 import ./world { film }
+import ./wyvern { Surroundings }
 
 expect rpm(Rotor { angle: 0.0, spin: tau / 4.0 }).is_near(15.0, 1e-9)
 
@@ -47,4 +49,58 @@ test "when she lets go beside a perch that's level for a moment, the caption all
     perch => here.strides_to(perch) <= 5 and is_level(world.turbine.rotor, perch)
   )
   expect describe(world) == "Nothing in reach will stay level. She lets go."
+}
+
+// Whether what a caption says is so, in the step that brings it up. A new caption needs a row here.
+fn is_true(caption: Str, before: World, world: World) -> Bool {
+  her = world.wyvern
+  feet = her.feet.loads().size
+  is_tail_held = world.surroundings().tail_pull is not none
+  is_perch_level = her.feet.left is some(perch) and is_level(world.turbine.rotor, perch)
+
+  // This is what she knew when she decided.
+  outlook = before.wyvern.outlook(Surroundings { ..before.surroundings(), wind: world.wind })
+  match caption {
+    "That is her tail. She digs her claws in." => is_tail_held and feet > 0
+    "She is not a kite." => is_tail_held and feet == 0
+    "She's fast asleep." => feet == 2 and her.is_asleep()
+    "She clings on with both feet." => feet == 2 and her.feet.force.length() > 8000.0
+    "This will do. Her eyelids droop…" => feet == 2 and is_perch_level
+    "She waits for her perch to come level." => feet == 2 and not is_perch_level
+    "She clambers toward a better perch." => feet > 0 and her.activity.goal() is not none
+    "She hangs by one foot." => feet == 1 and her.activity.goal() is none
+    "That was more than she could hold!" => feet == 0 and her.activity == :falling(:torn_off)
+    "Nothing in reach is level. She lets go." => feet == 0
+      and choice.prospects(outlook).all(prospect => not is_level(outlook.rotor, prospect.perch))
+    "She circles back, eyeing the blades." => feet == 0 and her.activity.goal() is none
+    "She's picked a perch, and swoops in." => feet == 0 and her.activity.goal() is not none
+    "Too fast! She missed her perch." => feet == 0
+      and before.wyvern.activity is :landing(perch)
+      and outlook.rotor.spin.abs() * perch.radius() > 13.0
+    else => false
+  }
+}
+
+test "in ten minutes of wind and mischief, every caption comes up, and is true when it does" {
+  set_time_limit(120s)
+  var world = World(), captions = Set<Text>(), last = ""
+  for second in 0..600 {
+    world.wind.setting = [11, 12, 14, 21, 24][second / 120]
+    if second % 47 == 0 { world.hand.tug_tail() }
+    if second % 7 == 0 and world.wyvern.activity is :landing(_) {
+      world.hand.fling_rotor(1.0, world.turbine)
+    }
+
+    for _ in 0..120 {
+      before = copy world
+      world.step()
+      caption = describe(world)
+      if caption == last { continue }
+      last = caption
+      captions.add(caption)
+      if not is_true(caption, before, world) { panic("{caption} is false at {second} s") }
+    }
+  }
+
+  expect captions.size == 13
 }
