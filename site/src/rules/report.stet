@@ -59,7 +59,7 @@ fn describe(world: World) -> Str {
     :clambering(_) => "She clambers toward a better perch."
     :hanging(_) => "She hangs by one foot."
     :falling(:torn_off) => "That was more than she could hold!"
-    :falling(:gave_up) => "Nothing in reach is level. She lets go."
+    :falling(:gave_up) => "Nothing in reach will stay level. She lets go."
     :circling => "She circles back, eyeing the blades."
     :landing(_) => "She's picked a perch, and swoops in."
     :missed => "Too fast! She missed her perch."

@@ -70,8 +70,8 @@ fn is_true(caption: Str, before: World, world: World) -> Bool {
     "She clambers toward a better perch." => feet > 0 and her.activity.goal() is not none
     "She hangs by one foot." => feet == 1 and her.activity.goal() is none
     "That was more than she could hold!" => feet == 0 and her.activity == :falling(:torn_off)
-    "Nothing in reach is level. She lets go." => feet == 0
-      and choice.prospects(outlook).all(prospect => not is_level(outlook.rotor, prospect.perch))
+    "Nothing in reach will stay level. She lets go." =>
+      feet == 0 and choice.prospects(outlook).all(prospect => prospect.level_tenths < 12)
     "She circles back, eyeing the blades." => feet == 0 and her.activity.goal() is none
     "She's picked a perch, and swoops in." => feet == 0 and her.activity.goal() is not none
     "Too fast! She missed her perch." => feet == 0
