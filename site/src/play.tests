@@ -201,6 +201,18 @@ test "leaving the tab in the middle of a drag lets go" {
   expect not is_holding(tab)
 }
 
+test "a minute in another tab counts as a tenth of a second" {
+  tab = open_page()
+  wait(1s)
+  tab.hide()
+  wait(60s)
+  tab.show()
+  wait(1s)
+
+  // The chart has a sample for each tenth of the world's seconds.
+  expect tab.attribute(css(".aboard"), "d") == "M-21 30V-30H0V30Z"
+}
+
 test "only the main button takes hold of the tower, which is in the middle of the scene" {
   tab = open_page()
   tab.right_click(css(scene))

@@ -39,15 +39,16 @@ test "no caption flashes past, unless a fall cuts it short" {
 test "when she lets go beside a perch that's level for a moment, the caption allows for it" {
   var world = World()
   world.wind.setting = 11
-  var here = world.wyvern.activity.base() else panic("she starts on a perch")
-  while world.wyvern.activity != :falling(:gave_up) {
-    here = world.wyvern.activity.base() else here
+  loop {
+    expect world.wind.seconds < 1200.0
+    was = copy world.wyvern.activity
     world.step()
+    :hanging(here) = was else continue
+    is_any_level =
+      all_perches.any(perch => here.strides_to(perch) <= 5 and is_level(world.turbine.rotor, perch))
+    if world.wyvern.activity == :falling(:gave_up) and is_any_level { break }
   }
 
-  expect all_perches.any(
-    perch => here.strides_to(perch) <= 5 and is_level(world.turbine.rotor, perch)
-  )
   expect describe(world) == "Nothing in reach will stay level. She lets go."
 }
 

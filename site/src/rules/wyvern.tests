@@ -74,3 +74,27 @@ test "back on both feet after a hang, she hauls herself up before she thinks of 
   while wyvern.activity == :resting(perch) { wyvern.advance(around, 1.0 / 120.0) }
   expect wyvern.activity is :clambering(_) and wyvern.body.position.y < place.y
 }
+
+// The claims would count a single step on both feet as the end of a hang.
+test "after a hang she has a quarter of a second on both feet, even if her prospect vanishes" {
+  // Her blade is held at 40°, and is being brought level. No other is in reach.
+  perch = Perch { blade: 0, rung: 6 }
+  turbine = Turbine { rotor: Rotor { angle: (-40.0).to_radians(), spin: 0.15 } }
+  var around = Surroundings { turbine, wind: Wind {}, is_rotor_held: true }
+  var wyvern = Wyvern {
+    ..Wyvern.asleep_on(perch, turbine),
+    activity: :hanging(perch),
+    seconds: 1.2,
+    drowsiness: 0.0,
+  }
+
+  wyvern.advance(around, 1.0 / 120.0)
+  around.turbine.rotor.spin = 0.0
+  for _ in 0..30 {
+    expect wyvern.activity == :resting(perch)
+    wyvern.advance(around, 1.0 / 120.0)
+  }
+
+  wyvern.advance(around, 1.0 / 120.0)
+  expect wyvern.activity == :hanging(perch)
+}
