@@ -10,14 +10,27 @@ SVG, written in Stet. Stet's pages are experimental, and this one has only been 
     stet prove          # proves the claims
     stet release        # writes the site to site/dist
 
+## Questions for the owner
+
+1. **Should a key hold the rotor?** A keyboard can fling, tug, set the wind and earn all eight things
+   to try. Only a pointer can hold or wheel a blade, drag the tower, or keep hold of her tail.
+2. **Should she pass over a perch that she can tell will be too fast when she gets there?** She goes
+   by its speed when she picks. In one run of 400 seconds at 11 m/s she missed 7 of 14 landings, and
+   her own forecast showed 5 of those coming.
+3. **Should sway count toward the 13 m/s?** It doesn't, so she has caught a perch that was doing
+   14 m/s with the sway of its blade and the tower.
+
 ## How to use it
 
-- **Drag or flick a blade, drag the tower, or pull her tail,** with a mouse or a finger.
+- **Drag or flick a blade, drag the tower, or pull her tail,** with a mouse or a finger. A blade is
+  flung if your hand is still moving as you let go, and only that way.
 - **Set the wind** with the slider. The buttons fling the rotor (B and F), call a gust (G) and tug
-  her tail (T). Quick tugs add up, and a tap on her tail is one too.
+  her tail (T). Quick tugs add up, and add to a pull by hand, to 30 kN in all. A tap on her tail is
+  one too, if it's under a quarter of a second by your own clock.
 - **Read her mind** (M) to see her forecast for each perch in reach. There's also slow motion (S)
-  and a pause (P), which ends when you grab, fling, tug or call a gust.
-- **Things to try** ticks itself off. Start over keeps the ticks, and a reload clears them.
+  and a pause (P), which ends when you grab something, or press for a fling, a tug or a gust.
+- **Things to try** ticks itself off. A gale has to have blown for two seconds before a nap in it
+  counts. Start over keeps the ticks, and a reload clears them.
 
 ## The rules, and what's proved
 
@@ -54,25 +67,28 @@ and the proofs hold whatever the wind and the hand are. None is left to a check 
    a billionth of a newton), and the turbine's step is given just those loads. How far they turn the
    rotor and bend the blades and the tower, and that her body stays within a leg's stretch of the
    perch, are only tested.
-5. **She never takes hold from the air of a perch that's moving faster than 13 m/s.** With her tail
-   free, a landing on one ends in a miss. At 13 m/s or less she takes hold if she's within 2.8
-   meters, though the jolt may tear her off at once. That her flight gets her there, and what
-   follows a miss, are only tested.
+5. **She never takes hold from the air of a perch that's moving faster than 13 m/s,** not counting
+   any sway. With her tail free, a landing on one ends in a miss. At 13 m/s or less she takes hold
+   if she's within 2.8 meters, though the jolt may tear her off at once. That her flight gets her
+   there, and what follows a miss, are only tested.
 6. **While her tail is held or tugged, she begins no stride and no landing, and doesn't land.** She
    finishes the stride that she's in and waits there, unless she's torn off. A tug starts with 0.9
-   seconds to run, and nothing else that the hand does cuts it short. That it then lasts that long,
-   that she sets out again once she's free, and the way from a pointer, a button or a key to her
-   tail, are only tested.
+   seconds to run, and nothing else that the hand does cuts it short. Its whole force is the pull on
+   her tail, unless the hand is hauling on that too. How those two add up, that a tug then lasts
+   that long, that she sets out again once she's free, and the way from a pointer, a button or a key
+   to her tail, are only tested.
 7. **No hang by one foot lasts 4 seconds, whatever is done to her.** That holds of every world that
    the page can have, both by her own clock and by a count of the world's steps, at 120 a second.
    Her decision in a hang is the one that the next section gives, but when she stops to make it is
-   only tested. So is that the page takes 120 steps a second, and slow motion and a pause stretch
-   those seconds.
+   only tested. So is that she has a quarter of a second on both feet before she hangs again, and
+   that the page takes 120 steps a second. Slow motion, a pause, a hidden tab and a screen with
+   under ten frames a second all stretch those seconds.
 
 Everything else is only tested: the motion of the rotor, blades and tower, her flight, the drawing,
-the readings and the controls. Two tests do random things to her. One checks that the turbine bears
-all of her weight that isn't accelerating her. The other checks that nothing flies apart, and that
-she's asleep again within 90 seconds of being left in a light breeze.
+the readings, the captions and the controls. Three tests do random things to her. One checks that
+the turbine bears all of her weight that isn't accelerating her, and one that the things to try
+agree with what the page shows. The third checks that nothing flies apart, and that she's asleep
+again within 90 seconds of being left in a light breeze.
 
 ## What the brief left open
 
@@ -83,8 +99,8 @@ she's asleep again within 90 seconds of being left in a light breeze.
   she misses it, circles and picks again, and the caption says so for about two seconds.
 - Her forecast covers up to 12 seconds of level time, and she'll wait three for that to begin. It
   counts her own weight, but can't foresee a gust or a hand. She expects a rotor that's held to go
-  on just as it is. Of equal perches she takes the nearest, or from the air the one closest to the
-  hub.
+  on just as it is, and takes one that's doing under about 1 rpm to be still. Of equal perches she
+  takes the nearest, or from the air the one closest to the hub.
 - If even the best perch would last under 1.2 seconds, she doesn't clamber. Once her own has tipped
   she hangs by one foot. After 1.2 seconds of that, if a perch in reach is worth having, she hauls
   herself back onto both feet on her own perch. Otherwise she lets go after 3.5 seconds and a moment

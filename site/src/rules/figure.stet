@@ -1,4 +1,5 @@
-// How she holds herself. This follows what she's doing, smoothly, and never acts back on it.
+// How she holds herself. This follows what she's doing, smoothly. It only acts back on her by way
+// of the hand, which takes hold of what's drawn, and tugs from behind her.
 import math { pi, tau }
 import ./feet { Side }
 import ./mind { Stride }

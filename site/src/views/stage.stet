@@ -28,7 +28,9 @@ pub view Stage() {
     aria-label="A wyvern and a wind turbine"
     class.can-grab={play.can_grab}
     class.holding={play.is_holding}
-    on.pointerdown={if event.button == 0 { play.press(event.id, point_of(event), event.time_stamp) }}
+    on.pointerdown={
+      if event.button == 0 { play.press(event.id, point_of(event), event.time_stamp) }
+    }
     on.pointermove={play.move(event.id, point_of(event))}
     on.pointerup={play.release(event.id, event.time_stamp)}
     on.pointercancel={play.cancel(event.id)}
