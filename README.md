@@ -10,27 +10,58 @@ SVG, written in Stet. Stet's pages are experimental, and this one has only been 
     stet prove          # proves the claims
     stet release        # writes the site to site/dist
 
-## Questions for the owner
-
-1. **Should a key hold the rotor?** A keyboard can fling, tug, set the wind and earn all eight things
-   to try. Only a pointer can hold or wheel a blade, drag the tower, or keep hold of her tail.
-2. **Should she pass over a perch that she can tell will be too fast when she gets there?** She goes
-   by its speed when she picks. In one run of 400 seconds at 11 m/s she missed 7 of 14 landings, and
-   her own forecast showed 5 of those coming.
-3. **Should sway count toward the 13 m/s?** It doesn't, so she has caught a perch that was doing
-   14 m/s with the sway of its blade and the tower.
-
 ## How to use it
 
 - **Drag or flick a blade, drag the tower, or pull her tail,** with a mouse or a finger. A blade is
-  flung if your hand is still moving as you let go, and only that way.
+  flung if your hand is still moving as you let go, and only that way. No key holds anything.
 - **Set the wind** with the slider. The buttons fling the rotor (B and F), call a gust (G) and tug
   her tail (T). Quick tugs add up, and add to a pull by hand, to 30 kN in all. A tap on her tail is
   one too, if it's under a quarter of a second by your own clock.
 - **Read her mind** (M) to see her forecast for each perch in reach. There's also slow motion (S)
   and a pause (P), which ends when you grab something, or press for a fling, a tug or a gust.
 - **Things to try** ticks itself off. A gale has to have blown for two seconds before a nap in it
-  counts. Start over keeps the ticks, and a reload clears them.
+  counts. Start over and a reload both keep the ticks.
+
+## The night watch
+
+The page opens in free play, where nothing costs anything. **Night watch** (N) starts a game from
+the opening scene: keep the village lit for 120 seconds. N begins again, and Start over returns to
+free play. Neither records a score. Every time here is the world's, so a pause or slow motion
+stretches them all alike. She and the turbine follow the same rules in both, and ticks are earned in
+both.
+
+- **The night sets the wind:** 8 m/s, then 12 at 30 seconds, 4 at 60 and 15 at 90. Each change is
+  announced five seconds ahead.
+- **Each lit cottage earns a point a second.** Fractions add up, and the total is rounded down.
+- **You have 6 strength,** which comes back at 1 every five seconds while nothing is held. It's shown
+  rounded down to a tenth, so you can always pay what it says.
+
+  | What you do | Cost |
+  |-|-|
+  | Fling by button or key, or take hold of a blade | 3 |
+  | Call a gust | 2, or nothing while a called one is still blowing |
+  | Tug her tail, or take hold of it or of the tower | 1 |
+  | Hold on after the first second | 1 a second |
+  | Flick or tap as you let go | nothing more |
+
+- **What can't be paid for in full is refused,** and ends no pause. A hold that can't be paid for
+  opens with no fling or tug, and it takes a new press to hold again. A gust that costs nothing isn't
+  refused, so it ends a pause, as it does in free play.
+- **At dawn** the hand opens and the score is final. A card gives the rank: A dark night, Candle
+  bearer from 300, Lamplighter from 600, or Warden of the Wind from 800. It says "New best" for a
+  first finished watch, or one with more whole points than the best. There, N starts another watch
+  and Escape returns to free play. The world goes on behind the card, out of your reach.
+- **The best score and the ticks are kept** in the browser, and shared by its tabs. If either can't
+  be read, that one starts afresh. If nothing can be kept, the page says so, and they last until a
+  reload.
+
+Three rules must always hold:
+
+1. In a watch, nothing that the visitor does moves her, the turbine or the wind unless it's paid for,
+   and strength stays between 0 and 6.
+2. The score is just the light that the village got in that watch, so it never falls, and never
+   passes 1,200.
+3. The best score never falls, and only a finished watch changes it.
 
 ## The rules, and what's proved
 
