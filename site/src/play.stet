@@ -1,6 +1,7 @@
 // The running world, and the controls that change it.
 import widgets/toasts
 import ./rules/choice { Prospect }
+import ./rules/game { Game, Move }
 import ./rules/hand { hold_at }
 import ./rules/report { History, Narrator }
 import ./rules/sights { Sight, Spotter }
@@ -12,7 +13,8 @@ import ./rules/world { World, step_seconds }
 const longest_frame = 0.1
 const slow_motion_rate = 0.25
 
-pub var world = World()
+pub var game = Game.free_play()
+pub live world = @game.world
 pub var history = History()
 pub var narrator = Narrator(World())
 var spotter = Spotter()
@@ -56,7 +58,7 @@ fn advance(seconds: F64) {
   @spare_seconds += seconds
   while @spare_seconds >= step_seconds {
     @spare_seconds -= step_seconds
-    @world.step()
+    @game.step()
     @history.observe(@world)
     @narrator.observe(@world)
     look_for_sights()
@@ -89,10 +91,12 @@ task drop_on_blur {
   }
 }
 
+// Returns false if the move is refused.
+fn attempt(move: Move) -> Bool { @game.attempt(move) == :allowed }
+
 pub fn press(pointer: Int, point: Vector, time_stamp: F64) {
   if @is_holding { return }
-  @world.hand.grab(point, @world.turbine, @world.figure)
-  if @world.hand.hold is none { return }
+  if not attempt(:grab(point)) or @world.hand.hold is none { return }
   @holding_pointer = pointer
   @held_since = time_stamp
   @has_grabbed = true
@@ -100,24 +104,22 @@ pub fn press(pointer: Int, point: Vector, time_stamp: F64) {
 }
 
 pub fn move(pointer: Int, point: Vector) {
-  if @holding_pointer is none or @holding_pointer == pointer {
-    @world.hand.move_to(point, @world.turbine)
-  }
+  if @holding_pointer is none or @holding_pointer == pointer { _ = attempt(:move_to(point)) }
 }
 
 pub fn release(pointer: Int, time_stamp: F64) {
   if @holding_pointer != pointer { return }
-  @world.hand.release(@world.turbine, (time_stamp - @held_since) / 1000.0)
+  _ = attempt(:release((time_stamp - @held_since) / 1000.0))
   @holding_pointer = none
 }
 
 pub fn cancel(pointer: Int) {
   if @holding_pointer != pointer { return }
-  @world.hand.drop()
+  _ = attempt(:drop)
   @holding_pointer = none
 }
 
-pub fn set_wind(setting: WindSpeed) { @world.wind.setting = setting }
+pub fn set_wind(setting: WindSpeed) { _ = attempt(:set_wind(setting)) }
 
 pub type Command =
   | fling_back
@@ -129,24 +131,31 @@ pub type Command =
   | slow_motion
   | start_over
 
+pub fn move_of(command: Command) -> Move? {
+  match command {
+    :fling_back => :fling(-1.0)
+    :fling_forward => :fling(1.0)
+    :gust => :gust
+    :tug => :tug
+    else => none
+  }
+}
+
 pub fn obey(command: Command) {
   match command {
-    :fling_back => @world.hand.fling_rotor(-1.0, @world.turbine)
-    :fling_forward => @world.hand.fling_rotor(1.0, @world.turbine)
-    :gust => @world.wind.call_gust()
-    :tug => @world.hand.tug_tail()
+    // These would seem to do nothing if the world stayed paused.
+    :fling_back | :fling_forward | :gust | :tug => {
+      if move_of(command) is some(move) and attempt(move) { @is_paused = false }
+    }
     :thoughts => @shows_thoughts = not @shows_thoughts
     :pause => @is_paused = not @is_paused
     :slow_motion => @is_slow = not @is_slow
     :start_over => start_over()
   }
-
-  // These would seem to do nothing if the world stayed paused.
-  if command is :fling_back | :fling_forward | :gust | :tug { @is_paused = false }
 }
 
 fn start_over() {
-  @world = World()
+  @game = Game.free_play()
   @history = History()
   @narrator = Narrator(@world)
   @spotter = Spotter()

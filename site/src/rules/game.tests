@@ -1,0 +1,164 @@
+import ./vector { heading, xy }
+
+fn Game.run(edit self, seconds: F64) {
+  for _ in 0..(120.0 * seconds).round().to_int_clamped() { @step() }
+}
+
+fn Game.make(edit self, move: Move) { expect @attempt(move) == :allowed }
+
+fn Game.night(self) -> Watch { @watch else panic("it's free play") }
+fn Game.strength(self) -> F64 { F64(@night().strength_parts) / 600.0 }
+fn Game.is_holding(self) -> Bool { @world.hand.hold is not none }
+fn Game.is_flinging(self) -> Bool { @world.hand.push(@world.turbine).torque != 0.0 }
+fn Game.is_tugging(self) -> Bool { @world.surroundings().tail_pull is not none }
+
+fn Game.on_blade(self) -> Vector { @world.turbine.blade_point(1, 9.0) }
+fn Game.on_tail(self) -> Vector { @world.figure.tail.tip() }
+const on_tower = xy(0.0, -6.0)
+const on_sky = xy(15.0, -14.0)
+
+// Leads the hand clockwise round the hub, at two radians a second.
+fn Game.wheel(edit self, seconds: F64) {
+  hub = xy(0.0, -22.0)
+  for _ in 0..(20.0 * seconds).round().to_int_clamped() {
+    @make(:move_to(hub + heading((@world.hand.position - hub).angle() + 0.1) * 9.0))
+    @run(0.05)
+  }
+}
+
+test "left alone all night she never leaves the turbine, and the village gets about 40" {
+  var game = Game.night_watch(), winds = List<Int>()
+  while not game.night().is_over() {
+    game.step()
+    expect game.world.wyvern.feet.is_touching() and game.attempt(:set_wind(20)) == :barred
+    if [29, 31, 61, 91].any(second => game.night().steps == 120 * second) {
+      winds.push(game.world.wind.setting)
+    }
+  }
+
+  expect winds == [8, 12, 4, 15]
+  expect 35 <= game.night().score() <= 45
+}
+
+test "after two flings, a tug is refused at 4.9 seconds and leaves 0.02 at 5.1" {
+  var game = Game.night_watch()
+  for _ in 0..2 { game.make(:fling(1.0)) }
+  expect game.strength() == 0.0
+  game.run(4.9)
+  expect game.attempt(:tug) == :short and not game.is_tugging()
+  game.run(0.2)
+  game.make(:tug)
+  expect game.is_tugging() and game.strength() == 0.02
+  expect game.attempt(:gust) == :short and not game.world.wind.is_called_gust_blowing()
+}
+
+test "a gust costs 2, another while it blows costs nothing, and strength comes back to 6" {
+  var game = Game.night_watch()
+  game.make(:gust)
+  expect game.strength() == 4.0
+  game.run(1.0)
+  game.make(:gust)
+  expect game.strength() == 4.2
+  for seconds in [9.0, 10.0] {
+    game.run(seconds)
+    expect game.strength() == 6.0
+  }
+
+  game.make(:gust)
+  expect game.strength() == 4.0
+}
+
+test "a blade that's wheeled is paid for until 4 seconds, and then let go without a fling" {
+  var game = Game.night_watch()
+  game.make(:grab(game.on_blade()))
+  expect game.strength() == 3.0
+  for (seconds, strength) in [(1.0, 3.0), (1.5, 1.5), (1.5, 0.0)] {
+    game.wheel(seconds)
+    expect game.strength() == strength and game.is_holding()
+  }
+
+  game.step()
+  expect not game.is_holding() and not game.is_flinging()
+  game.wheel(0.5)
+  game.make(:release(4.5))
+  expect not game.is_flinging()
+  game.run(4.5 - 1.0 / 120.0)
+  expect game.strength() == 1.0
+}
+
+test "taking hold covers a tap or a flick" {
+  var game = Game.night_watch()
+  game.make(:grab(game.on_tail()))
+  game.run(0.1)
+  game.make(:release(0.1))
+  expect game.is_tugging() and game.strength() == 5.0
+
+  game = Game.night_watch()
+  game.make(:grab(game.on_blade()))
+  game.wheel(0.5)
+  game.make(:release(0.5))
+  expect game.is_flinging() and game.strength() == 3.0
+}
+
+test "with 2 strength, a blade can't be held, the sky is free and the tower costs 1" {
+  var game = Game.night_watch()
+  game.make(:fling(1.0))
+  game.make(:tug)
+
+  // Taking hold would have ended the fling.
+  expect game.attempt(:grab(game.on_blade())) == :short
+  expect not game.is_holding() and game.is_flinging()
+  game.make(:grab(on_sky))
+  expect game.strength() == 2.0
+  game.make(:grab(on_tower))
+  expect game.strength() == 1.0 and game.is_holding()
+}
+
+test "strength that's spent by key during a hold ends it when its first second does" {
+  var game = Game.night_watch()
+  game.make(:grab(on_tower))
+  game.make(:fling(1.0))
+  game.make(:gust)
+  game.run(1.0)
+  expect game.is_holding() and game.strength() == 0.0
+  game.step()
+  expect not game.is_holding()
+}
+
+test "a reversed rotor earns nothing" {
+  var game = Game.night_watch()
+  for _ in 0..2 { game.make(:fling(-1.0)) }
+  game.run(1.5)
+  expect game.world.turbine.rotor.spin < -1.0 and game.night().light == 0
+}
+
+test "flinging four times a second pays for nine flings, and nothing counts after dawn" {
+  var game = Game.night_watch(), paid = 0
+  for _ in 0..480 {
+    if game.attempt(:fling(1.0)) == :allowed { paid += 1 }
+    game.run(0.25)
+  }
+
+  at_dawn = game.night()
+  expect paid == 9 and at_dawn.is_over() and 300 <= at_dawn.score() <= 900
+  expect game.attempt(:fling(1.0)) == :barred
+  game.run(5.0)
+  expect lit_cottages(game.world.turbine.rotor) > 0 and game.night() == at_dawn
+}
+
+test "dawn opens the hand" {
+  var game = Game.night_watch()
+  game.run(119.5)
+  game.make(:grab(on_tower))
+  game.run(0.5)
+  expect not game.is_holding()
+}
+
+test "nothing is refused in free play, and a hold lasts" {
+  var game = Game.free_play()
+  for _ in 0..5 { game.make(:fling(1.0)) }
+  game.make(:set_wind(20))
+  game.make(:grab(on_tower))
+  game.run(10.0)
+  expect game.is_holding() and game.world.wind.setting == 20 and game.watch is none
+}
