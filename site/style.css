@@ -17,13 +17,16 @@ body { margin: 0; background: var(--night); }
 
 main {
   display: grid;
-  grid-template: minmax(0, 1fr) / minmax(0, 1fr) 22.5rem;
+  grid-template: minmax(0, 1fr) / minmax(20rem, 1fr) minmax(0, 22.5rem);
   height: 100dvh;
   color: var(--cream);
   background: var(--night);
 }
 
-.stage { container-type: inline-size; position: relative; overflow: hidden; user-select: none; -webkit-user-select: none; }
+.stage { container-type: size; position: relative; overflow: hidden; user-select: none; -webkit-user-select: none; }
+
+/* One of the world's meters, as camera.stet frames it. */
+.stage > * { --meter: min(100cqw / 40, 100cqh / 45); }
 
 hgroup { position: absolute; top: 1.25rem; left: 1.5rem; max-width: calc(100% - 11.5rem); pointer-events: none; }
 hgroup p { margin: 0.3rem 0 0; font: italic 1.1rem var(--font-heading); color: #c9d2f2; }
@@ -40,6 +43,11 @@ aside > section + section { border-top: 1px solid var(--rule); }
 
 .toasts { --toasts-inset: auto auto 5rem 1rem; }
 .toast { color: var(--teal); background: var(--night); border-color: var(--rule); }
+
+/* On a small phone, the four buttons all show without scrolling. */
+@media (max-height: 40rem) {
+  aside > section { padding: 0.35rem 0; }
+}
 
 /* On an upright phone the scene stays in view, and the panel scrolls under it. */
 @media (max-width: 50rem) and (orientation: portrait) {

@@ -3,7 +3,8 @@ import widgets/toasts
 import widgets/tooltips
 import ./play
 import ./views/checklist { Checklist }
-import ./views/controls { Mischief, Toolbar, keyed_commands }
+import ./views/controls { Mischief, StartWatch, Toolbar, keyed_commands }
+import ./views/night_watch { Notices, Scoreboard }
 import ./views/readings { Readings }
 import ./views/stage { Stage }
 
@@ -19,11 +20,13 @@ view Page() {
   <main class="dark" on.keydown={hear(event)}>
     <div class="stage">
       <Stage/>
-      <hgroup>
+      <hgroup class.sr-only={play.game.watch is not none}>
         <h1>"Wyvern on the Turbine"</h1>
         <p>"She only wants a nap."</p>
       </hgroup>
+      if play.game.watch is some(watch) { <Scoreboard watch={watch}/> }
       <Toolbar/>
+      <Notices/>
       <footer>
         <p class="caption" role="status">{play.narrator.caption}</p>
         if play.shows_thoughts {
@@ -32,6 +35,7 @@ view Page() {
       </footer>
     </div>
     <aside>
+      <StartWatch/>
       <Mischief/>
       <Readings/>
       <Checklist/>

@@ -1,5 +1,5 @@
 // Ways for page tests to read the drawing back, in the world's meters.
-import test_tabs { BrowserTab, css, open_tab }
+import test_tabs { BrowserTab, css, open_tab, wait }
 import ./rules/vector { Vector, xy }
 
 pub const scene = ".scene"
@@ -36,3 +36,15 @@ pub fn is_snoring(tab: BrowserTab) -> Bool { tab.count(css(".snore")) > 0 }
 pub fn is_holding(tab: BrowserTab) -> Bool { tab.count(css(".holding")) > 0 }
 
 pub fn point_at(tab: BrowserTab, point: Vector) { tab.point_at(css(scene), point.x, point.y) }
+
+// Ten frames a second are the fewest at which the world keeps up with the clock.
+pub fn start_watch() -> BrowserTab {
+  tab = open_tab("/")
+  tab.set_frame_rate(10)
+  wait(100ms)
+  tab.press("n")
+  tab
+}
+
+// A figure on the scoreboard, which has a "time", a "score" and a "strength".
+pub fn figure(tab: BrowserTab, name: Str) -> Text { tab.texts(css(".{name} dd")).join(",") }

@@ -59,6 +59,7 @@ fn advance(seconds: F64) {
   while @spare_seconds >= step_seconds {
     @spare_seconds -= step_seconds
     @game.step()
+    if @world.hand.hold is none { @holding_pointer = none }
     @history.observe(@world)
     @narrator.observe(@world)
     look_for_sights()
@@ -92,7 +93,18 @@ task drop_on_blur {
 }
 
 // Returns false if the move is refused.
-fn attempt(move: Move) -> Bool { @game.attempt(move) == :allowed }
+fn attempt(move: Move) -> Bool {
+  answer = @game.attempt(move)
+  if answer == :short { say_strength_is_short() }
+  answer == :allowed
+}
+
+// The page says so for as long as this runs. That's by the visitor's clock, so it ends in a pause.
+pub action say_strength_is_short() {
+  restart if running
+
+  await sleep(1.5s)
+}
 
 pub fn press(pointer: Int, point: Vector, time_stamp: F64) {
   if @is_holding { return }
@@ -130,6 +142,7 @@ pub type Command =
   | pause
   | slow_motion
   | start_over
+  | night_watch
 
 pub fn move_of(command: Command) -> Move? {
   match command {
@@ -150,14 +163,19 @@ pub fn obey(command: Command) {
     :thoughts => @shows_thoughts = not @shows_thoughts
     :pause => @is_paused = not @is_paused
     :slow_motion => @is_slow = not @is_slow
-    :start_over => start_over()
+    :start_over => begin(Game.free_play())
+    :night_watch => {
+      begin(Game.night_watch())
+      @is_paused = false
+    }
   }
 }
 
-fn start_over() {
-  @game = Game.free_play()
+fn begin(take fresh: Game) {
+  @game = fresh
   @history = History()
   @narrator = Narrator(@world)
   @spotter = Spotter()
   @holding_pointer = none
+  say_strength_is_short.stop()
 }

@@ -1,9 +1,13 @@
+.start-watch { display: flex; justify-content: space-between; align-items: center; gap: 0.5rem; }
+.start-watch :global(kbd.shortcut kbd) { color: inherit; background: none; border-color: currentColor; }
+
 label { display: flex; justify-content: space-between; align-items: baseline; }
 .wind { font-variant-numeric: tabular-nums; color: var(--mist); }
 input { width: 100%; margin: 0.25rem 0 0.5rem; }
 
 .buttons { display: grid; grid-template-columns: 1fr 1fr; gap: 0.5rem; }
 .buttons button {
+  position: relative;
   justify-content: start;
   gap: 0.4rem;
   min-height: 2.6rem;
@@ -19,13 +23,27 @@ input { width: 100%; margin: 0.25rem 0 0.5rem; }
 .buttons :global(svg) { color: var(--amber); }
 .buttons :global(kbd.shortcut) { margin-left: auto; opacity: 0.75; }
 
+.cost { position: absolute; top: -0.4rem; right: -0.2rem; display: flex; align-items: center; gap: 0.1rem; padding: 0 0.35rem; font-size: 0.75rem; font-weight: 700; line-height: 1rem; color: var(--night); background: var(--teal); border-radius: 1rem; }
+.buttons .cost :global(svg) { width: 0.7rem; height: 0.7rem; color: inherit; }
+.buttons button.unaffordable { color: #8e99c4; background: none; border-style: dashed; cursor: not-allowed; }
+.buttons .unaffordable > :global(svg) { color: inherit; }
+.unaffordable .cost { color: var(--ember); background: var(--rule); }
+
 .toolbar { position: absolute; top: 1.25rem; right: 1.25rem; display: flex; gap: 0.35rem; }
 .toolbar button { color: var(--cream); background: #10172f99; border: 0; border-radius: 2rem; }
 .toolbar button:hover { background: #10172fdd; }
 .toolbar button[aria-pressed="true"] { color: var(--night); background: var(--amber); }
 
 @media (hover: none) {
-  .buttons :global(kbd.shortcut) { display: none; }
+  :is(.buttons, .start-watch) :global(kbd.shortcut) { display: none; }
+}
+
+@media (max-height: 40rem) {
+  input { display: block; margin: 0 0 0.35rem; }
+}
+
+@media (max-width: 40rem) and (orientation: landscape) {
+  .buttons { grid-template-columns: 1fr; }
 }
 
 @container (max-width: 56rem) {

@@ -13,6 +13,7 @@ table label_of(command: Command) -> Str {
   :pause         => "Pause"
   :slow_motion   => "Slow motion"
   :start_over    => "Start over"
+  :night_watch   => "Night watch"
 }
 
 table key_of(command: Command) -> Str {
@@ -24,6 +25,7 @@ table key_of(command: Command) -> Str {
   :pause         => "p"
   :slow_motion   => "s"
   :start_over    => ""
+  :night_watch   => "n"
 }
 
 pub const keyed_commands: List<shortcuts.Command<Command>> = Command.all.map(
@@ -36,6 +38,22 @@ table wind_name(speed: WindSpeed) -> Str {
   4..=10  => "Breeze"
   11..=16 => "Strong wind"
   else    => "Gale"
+}
+
+pub view StartWatch() {
+  <section class="start-watch" aria-label="Keep the village lit until dawn">
+    <button
+      class="primary"
+      aria-label={label_of(:night_watch)}
+      aria-keyshortcuts={key_of(:night_watch)}
+      data-tip="Keep the village lit until dawn"
+      on.click={play.obey(:night_watch)}
+    >
+      <Icon name={icons.moon}/>
+      {label_of(:night_watch)}
+      <shortcuts.KeyCaps keys={key_of(:night_watch)}/>
+    </button>
+  </section>
 }
 
 pub view Mischief() {
@@ -53,6 +71,7 @@ pub view Mischief() {
       min="0"
       max="24"
       value={@setting}
+      disabled={play.game.watch is not none}
       on.input={play.set_wind(value)}
     />
     <div class="buttons">
@@ -64,8 +83,17 @@ pub view Mischief() {
   </section>
 }
 
+fn cost_id(command: Command) -> HtmlName { "cost-{command.name}" }
+
+// One that can't be paid for can still be pressed, so that it keeps the focus and says why not.
 view Prod(command: Command, children: view()) {
+  live move = if play.game.watch is none { none } else { play.move_of(command) }
+  live cost = @move.map(move => play.game.cost(move))
+  live is_short = @move is some(move) and play.game.answer(move) == :short
+
   <button
+    class.unaffordable={@is_short}
+    aria-describedby={@cost.map(_ => cost_id(command))}
     aria-label={label_of(command)}
     aria-keyshortcuts={key_of(command)}
     on.click={play.obey(command)}
@@ -73,6 +101,15 @@ view Prod(command: Command, children: view()) {
     children()
     {label_of(command)}
     <shortcuts.KeyCaps keys={key_of(command)}/>
+    if @cost is some(cost) {
+      <span class="cost" id={cost_id(command)}>
+        <Icon name={if @is_short { icons.zap_off } else { icons.zap }}/>
+        "{cost}"
+        <span class="sr-only">
+          if @is_short { " strength, more than you have" } else { " strength" }
+        </span>
+      </span>
+    }
   </button>
 }
 
