@@ -48,3 +48,5 @@ pub fn start_watch() -> BrowserTab {
 
 // A figure on the scoreboard, which has a "time", a "score" and a "strength".
 pub fn figure(tab: BrowserTab, name: Str) -> Text { tab.texts(css(".{name} dd")).join(",") }
+
+pub fn best_shown(tab: BrowserTab) -> Text { tab.texts(css(".best-score")).join(",") }

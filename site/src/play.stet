@@ -1,11 +1,13 @@
 // The running world, and the controls that change it.
 import widgets/toasts
+import ./kept
 import ./rules/choice { Prospect }
 import ./rules/game { Game, Move }
 import ./rules/hand { hold_at }
 import ./rules/report { History, Narrator }
 import ./rules/sights { Sight, Spotter }
 import ./rules/vector { Vector }
+import ./rules/watch { Score }
 import ./rules/wind { WindSpeed }
 import ./rules/world { World, step_seconds }
 
@@ -19,8 +21,9 @@ pub var history = History()
 pub var narrator = Narrator(World())
 var spotter = Spotter()
 
-// Starting over doesn't forget these.
-pub var seen = Set<Sight>()
+// How the watch ended, once it has.
+pub data Dawn { score: Score, is_new_best: Bool }
+pub var dawn: Dawn? = none
 
 pub var is_paused = false
 pub var is_slow = false
@@ -63,15 +66,22 @@ fn advance(seconds: F64) {
     @history.observe(@world)
     @narrator.observe(@world)
     look_for_sights()
+    look_for_dawn()
   }
 }
 
 fn look_for_sights() {
   @spotter.observe(@world)
   for sight in Sight.all {
-    if @seen.has(sight) or not @spotter.sees(sight, @world) { continue }
-    @seen.add(sight)
+    if kept.seen.has(sight) or not @spotter.sees(sight, @world) { continue }
+    kept.tick(sight)
     toasts.show("Done: {sight.title}", kind: :success, duration: 3s)
+  }
+}
+
+fn look_for_dawn() {
+  if @dawn is none and @game.watch is some(watch) and watch.is_over() {
+    @dawn = Dawn { score: watch.score(), is_new_best: kept.record(watch) }
   }
 }
 
@@ -173,6 +183,7 @@ pub fn obey(command: Command) {
 
 fn begin(take fresh: Game) {
   @game = fresh
+  @dawn = none
   @history = History()
   @narrator = Narrator(@world)
   @spotter = Spotter()

@@ -1,16 +1,16 @@
 // The things to try, ticked off as they're seen.
 import icons { Icon }
-import ../play
+import ../kept
 import ../rules/sights { Sight }
 
 pub view Checklist() {
   <section aria-label="Things to try">
     <header>
       <h2>"Things to try"</h2>
-      <span class="tally">"{play.seen.size} of {Sight.all.size}"</span>
+      <span class="tally">"{kept.seen.size} of {Sight.all.size}"</span>
     </header>
     for sight in Sight.all {
-      is_seen = play.seen.has(sight)
+      is_seen = kept.seen.has(sight)
       <details name="sight" class.seen={is_seen}>
         <summary>
           <Icon name={if is_seen { icons.circle_check } else { icons.circle }}/>
@@ -20,7 +20,7 @@ pub view Checklist() {
         <p>{sight.tip}</p>
       </details>
     }
-    if play.seen.size == Sight.all.size {
+    if kept.seen.size == Sight.all.size {
       <p class="ending">"That's everything. Now drop the wind, and let the poor creature sleep."</p>
     }
   </section>

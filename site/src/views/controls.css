@@ -1,4 +1,7 @@
-.start-watch { display: flex; justify-content: space-between; align-items: center; gap: 0.5rem; }
+.start-watch { display: flex; justify-content: space-between; align-items: center; flex-wrap: wrap; gap: 0.2rem 0.5rem; }
+.best-score, .unkept { color: var(--mist); }
+.best-score b { color: #ffd97a; }
+.unkept { width: 100%; }
 .start-watch :global(kbd.shortcut kbd) { color: inherit; background: none; border-color: currentColor; }
 
 label { display: flex; justify-content: space-between; align-items: baseline; }

@@ -1,6 +1,7 @@
 // The buttons, the wind's slider and the keys that go with them.
 import icons { Icon }
 import widgets/shortcuts
+import ../kept
 import ../play { Command }
 import ../rules/wind { WindSpeed }
 
@@ -53,6 +54,12 @@ pub view StartWatch() {
       {label_of(:night_watch)}
       <shortcuts.KeyCaps keys={key_of(:night_watch)}/>
     </button>
+    <span class="best-score">
+      if kept.best.score is some(score) { "Best " <b>"{score.with_commas()}"</b> } else { "No best yet" }
+    </span>
+    if kept.has_failed {
+      <small class="unkept">"This browser won't keep your best or your ticks."</small>
+    }
   </section>
 }
 
