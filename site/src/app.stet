@@ -4,6 +4,7 @@ import widgets/tooltips
 import ./play
 import ./views/checklist { Checklist }
 import ./views/controls { Mischief, StartWatch, Toolbar, keyed_commands }
+import ./views/dawn_card { DawnCard }
 import ./views/night_watch { Notices, Scoreboard }
 import ./views/readings { Readings }
 import ./views/stage { Stage }
@@ -40,6 +41,7 @@ view Page() {
       <Readings/>
       <Checklist/>
     </aside>
+    if play.dawn is some(dawn) { <DawnCard dawn={dawn}/> }
     <toasts.ToastList/>
     <tooltips.Tooltips/>
   </main>
