@@ -1,2 +1,4 @@
 .stars { stroke: #fff6e0; stroke-linecap: round; }
-.moon { fill: #fff1cf; }
+.moon path { fill: #fff1cf; }
+.daylight { fill: url(#daybreak); }
+.darkness { fill: url(#midnight); }

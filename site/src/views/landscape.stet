@@ -1,11 +1,13 @@
-// The backdrop, which never moves: an evening sky, mountains and a castle.
-import ../rules/vector { mix, xy }
+// The backdrop: the sky, mountains and a castle.
+import math { pi }
+import ../rules/vector { Vector, mix, xy }
 import ./paths { curve, pair, polyline, scatter }
 
 // The landscape reaches this far to each side, which is enough for the widest window.
 pub const extent = 110.0
 
-pub view Landscape() {
+// `night` is the share of a watch that has passed. In free play it's none, and always evening.
+pub view Landscape(night: F64?) {
   <defs>
     <linearGradient id="dusk" gradientUnits="userSpaceOnUse" x1="0" y1="-48" x2="0" y2="-4">
       <stop offset="0" stop-color="#121a40"/>
@@ -14,19 +16,31 @@ pub view Landscape() {
       <stop offset=".8" stop-color="#c08ba4"/>
       <stop offset=".93" stop-color="#ffbd8e"/>
     </linearGradient>
+    <linearGradient id="daybreak" gradientUnits="userSpaceOnUse" x1="0" y1="-48" x2="0" y2="-4">
+      <stop offset="0" stop-color="#3a69ad"/>
+      <stop offset=".4" stop-color="#7c9bd0"/>
+      <stop offset=".65" stop-color="#efb0ac"/>
+      <stop offset=".88" stop-color="#ffdc8f"/>
+    </linearGradient>
+    <linearGradient id="midnight" gradientUnits="userSpaceOnUse" x1="0" y1="-30" x2="0" y2="0">
+      <stop offset="0" stop-color="#070c28" stop-opacity=".75"/>
+      <stop offset=".6" stop-color="#0c1745" stop-opacity=".86"/>
+      <stop offset="1" stop-color="#0a1636" stop-opacity=".5"/>
+    </linearGradient>
     <radialGradient id="glow">
       <stop offset="0" stop-color="#ffe3a8" stop-opacity=".55"/>
       <stop offset="1" stop-color="#ffe3a8" stop-opacity="0"/>
     </radialGradient>
   </defs>
   <rect x={-extent} y="-150" width={2.0 * extent} height="160" fill="url(#dusk)"/>
-  <path class="stars" d={stars(700, 1.0)} stroke-width=".09" opacity=".6"/>
-  <path class="stars" d={stars(130, 2.0)} stroke-width=".17"/>
-  <g transform="translate(15.5 -32.5)">
-    <circle r="2.1" fill="#263d76"/>
-    <circle r="7" fill="url(#glow)" opacity=".3"/>
-    <path class="moon" d="M.4 -2.1A2.14 2.14 0 1 1 -1.85 1.05A1.95 1.95 0 0 0 .4 -2.1Z"/>
-  </g>
+  <rect
+    class="daylight"
+    x={-extent}
+    y="-150"
+    width={2.0 * extent}
+    height="160"
+    opacity={daylight(night else 0.0).round_to(2)}
+  />
   <ellipse cx="14" cy="-6" rx="30" ry="9" fill="url(#glow)"/>
   <path fill="#a181ab" d={mountains(6.0, 5.5, 1.0)}/>
   <path fill="#74699f" d={mountains(4.5, 3.6, 2.0)}/>
@@ -34,6 +48,50 @@ pub view Landscape() {
   <path fill="#3b4a7c" d={hills(far_hill)}/>
   <path fill="#2f3f6e" d={pines()}/>
   <path fill="#27465f" d={hills(village_hill)}/>
+  <NightSky night={night}/>
+}
+
+// This goes from 0 to 1 as `share` goes from `from` to `to`, and eases in and out.
+fn ramp(share: F64, from: F64, to: F64) -> F64 {
+  x = ((share - from) / (to - from)).clamp(0.0, 1.0)
+  x * x * (3.0 - 2.0 * x)
+}
+
+// Each of these takes the share of the night that has passed.
+fn daylight(night: F64) -> F64 { ramp(night, 0.8, 1.0) }
+fn darkness(night: F64) -> F64 { ramp(night, 0.0, 0.2) * (1.0 - ramp(night, 0.85, 1.0)) }
+
+// The moon keeps above the mountains, and inside the narrowest frame.
+fn moon_at(night: F64) -> Vector {
+  xy(mix(-16.5, 16.5, night), -22.0 - 12.0 * (pi * night).sin())
+}
+
+// This lies over the land, so that it darkens that too.
+view NightSky(night: F64?) {
+  live share = night else 0.0
+  live starlight = (1.0 - daylight(@share)).round_to(2)
+
+  <rect
+    class="darkness"
+    x={-extent}
+    y="-150"
+    width={2.0 * extent}
+    height="160"
+    opacity={darkness(@share).round_to(2)}
+  />
+  <g class="stars" opacity={@starlight}>
+    <path d={stars(700, 1.0)} stroke-width=".09" opacity=".6"/>
+    <path d={stars(130, 2.0)} stroke-width=".17"/>
+  </g>
+  <g class="moon" transform="translate({pair(night.map(moon_at) else xy(15.5, -32.5))})">
+    <circle
+      r="2.1"
+      fill="#263d76"
+      opacity={(@starlight * (1.0 - 0.7 * darkness(@share))).round_to(2)}
+    />
+    <circle r="7" fill="url(#glow)" opacity=".3"/>
+    <path d="M.4 -2.1A2.14 2.14 0 1 1 -1.85 1.05A1.95 1.95 0 0 0 .4 -2.1Z"/>
+  </g>
 }
 
 fn stars(count: Int, salt: F64) -> Text {

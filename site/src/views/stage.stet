@@ -2,6 +2,7 @@
 import ../play
 import ../rules/report { lit_cottages }
 import ../rules/vector { Vector, xy }
+import ../rules/watch { steps_until_dawn }
 import ../rules/world { World }
 import ./camera
 import ./hints { Hints }
@@ -16,9 +17,16 @@ fn point_of(event: PointerEvent) -> Vector {
   camera.point_under(xy(event.x, event.y), xy(event.width, event.height))
 }
 
+// The backdrop follows a watch in jumps of this many steps, which is a fifth of a second.
+const backdrop_steps = 24
+
 pub view Stage() {
+  live night = play.game.watch.map(
+    watch => F64(watch.steps - watch.steps % backdrop_steps) / F64(steps_until_dawn)
+  )
+
   <svg viewBox={camera.view_box} preserveAspectRatio="xMidYMax meet" aria-hidden="true">
-    <Landscape/>
+    <Landscape night={@night}/>
   </svg>
   <svg
     class="scene"
