@@ -11,13 +11,14 @@
   --ember: #ff7a5c;
   --teal: #5fd6cc;
   --rule: #273158;
+  --panel-width: min(22.5rem, 100vw - 20rem);
 }
 
 body { margin: 0; background: var(--night); }
 
 main {
   display: grid;
-  grid-template: minmax(0, 1fr) / minmax(20rem, 1fr) minmax(0, 22.5rem);
+  grid-template: minmax(0, 1fr) / minmax(0, 1fr) var(--panel-width);
   height: 100dvh;
   color: var(--cream);
   background: var(--night);
@@ -33,28 +34,36 @@ hgroup p { margin: 0.3rem 0 0; font: italic 1.1rem var(--font-heading); color: #
 h1 { margin: 0; font: 600 clamp(1.3rem, 2.6vw, 2.6rem) / 1.05 var(--font-heading); color: var(--cream); }
 h2 { margin: 0; font: 600 1.15rem / 1.3 var(--font-heading); color: var(--cream); }
 
-.stage footer { position: absolute; inset: auto 0.5rem 1.2%; display: grid; place-content: center; min-height: 6.5%; pointer-events: none; }
-.stage footer p { margin: 0; font-size: clamp(0.7rem, 1.1vw, 0.875rem); color: #b5d3d6; text-align: center; }
-.stage footer .caption { font: italic clamp(1rem, 1.9vw, 1.5rem) / 1.2 var(--font-heading); color: var(--cream); }
+/* The caption has the meadow below the village, and is sized to fit there. */
+.stage footer { position: absolute; inset: auto 0.25rem 0; display: grid; place-content: safe center; height: calc(4.5 * var(--meter)); pointer-events: none; }
+.stage footer p { margin: 0; font-size: min(clamp(0.7rem, 1.1vw, 0.875rem), 1.35 * var(--meter)); line-height: 1.35; color: #b5d3d6; text-align: center; }
+.stage footer .caption { font: italic min(clamp(1rem, 1.9vw, 1.5rem), 1.9 * var(--meter)) / 1.2 var(--font-heading); color: var(--cream); }
 
 aside { padding: 0.25rem 1.25rem; overflow-y: auto; }
 aside > section { padding: 0.9rem 0; }
 aside > section + section { border-top: 1px solid var(--rule); }
 
-.toasts { --toasts-inset: auto auto 5rem 1rem; }
+/* Toasts keep to the panel, so that they never cover the scene. */
+.toasts { --toasts-inset: auto 0.5rem 0.5rem auto; width: calc(var(--panel-width) - 1rem); }
 .toast { color: var(--teal); background: var(--night); border-color: var(--rule); }
 
 /* On a small phone, the four buttons all show without scrolling. */
 @media (max-height: 40rem) {
   aside > section { padding: 0.35rem 0; }
+  .toasts { --toasts-inset: 0.25rem 0.5rem auto auto; }
+  .toast { padding-block: 0.2rem; }
 }
 
 /* On an upright phone the scene stays in view, and the panel scrolls under it. */
 @media (max-width: 50rem) and (orientation: portrait) {
-  main { grid-template: min(62dvh, 125vw) minmax(0, 1fr) / minmax(0, 1fr); }
+  :root { --panel-width: 100vw; --stage-height: min(62dvh, 125vw); }
+  main { grid-template: var(--stage-height) minmax(0, 1fr) / minmax(0, 1fr); }
   hgroup { top: 0.75rem; left: 1rem; }
   hgroup p { font-size: 0.95rem; }
   aside { padding-inline: 1rem; }
-  .toasts { --toasts-inset: auto 1rem 0.5rem 1rem; }
-.toast { color: var(--teal); background: var(--night); border-color: var(--rule); }
+}
+
+/* Where the buttons reach the bottom of the screen, toasts go above them. */
+@media (max-height: 46rem) and (max-width: 50rem) and (orientation: portrait) {
+  .toasts { --toasts-inset: calc(var(--stage-height) + 0.25rem) 0.5rem auto auto; }
 }

@@ -2,6 +2,10 @@
 :global(dialog.dawn) { width: 18.5rem; margin-block: min(12vh, 50vh - 9.5rem) auto; padding: 1rem; text-align: center; color: var(--cream); background: var(--night); border: 1px solid var(--rule); }
 :global(dialog.dawn)::backdrop { background: #10172f22; backdrop-filter: none; }
 
+@media (min-width: 50rem), (orientation: landscape) {
+  :global(dialog.dawn) { right: var(--panel-width); }
+}
+
 h2 { margin: 0; padding: 0; font-size: 0.95rem; color: var(--mist); outline: none; }
 p, #dawn-result { margin: 0; }
 .rank { font: italic 1.6rem / 1.3 var(--font-heading); color: var(--amber); }
@@ -11,3 +15,4 @@ p, #dawn-result { margin: 0; }
 
 .choices { display: grid; grid-template-columns: 1fr 1fr; gap: 0.5rem; margin-top: 0.9rem; }
 .choices button { padding-inline: 0.4rem; white-space: nowrap; }
+.choices button:not(.primary) { color: var(--cream); background: #24305c; }
