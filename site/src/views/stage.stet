@@ -11,7 +11,7 @@ import ./thoughts { Forecasts, Goal }
 import ./turbine_picture { TurbinePicture }
 import ./village { Village }
 import ./weather { Clouds, Meadow, Streaks }
-import ./wyvern_picture { WyvernPicture }
+import ./wyvern_picture { FeetInFront, WyvernPicture }
 
 fn point_of(event: PointerEvent) -> Vector {
   camera.point_under(xy(event.x, event.y), xy(event.width, event.height))
@@ -56,7 +56,8 @@ view Scene(world: World) {
   if world.wyvern.activity.goal() is some(perch) { <Goal perch={perch} turbine={world.turbine}/> }
   <WyvernPicture figure={world.figure} wyvern={world.wyvern} wind={world.wind}/>
   if play.shows_thoughts {
-    <Forecasts prospects={play.prospects} turbine={world.turbine}/>
+    <Forecasts prospects={play.prospects} turbine={world.turbine} wyvern={world.wyvern}/>
+    <FeetInFront figure={world.figure}/>
   }
   if world.wyvern.is_asleep() and not play.has_grabbed { <Hints world={world}/> }
 }

@@ -1,4 +1,4 @@
-import test_tabs { becomes_true, css, wait }
+import test_tabs { BoundingBox, BrowserTab, becomes_true, css, wait }
 import ../helpers { blade_tip, first_point, hub, open_page, point_at, trunk }
 import ../rules/vector { xy }
 
@@ -40,4 +40,28 @@ test "she lands on the perch that's ringed" {
   wait(1900ms)
   expect first_point(tab, ".goal", "transform").distance_to(trunk(tab)) < 2.8
   expect becomes_true(300ms, () => tab.has_text(css(".grip"), "Gripping"))
+}
+
+fn middle(box: BoundingBox) -> Vector { xy(box.x + box.width / 2.0, box.y + box.height / 2.0) }
+
+fn is_clear_of_discs(tab: BrowserTab, foot: Str) -> Bool {
+  claws = tab.bounding_box(css(foot))
+  tab.bounding_boxes(css(".forecast circle"))
+    .all(disc => middle(disc).distance_to(middle(claws)) > (disc.width + claws.height) / 2.0)
+}
+
+test "the discs keep clear of a foot that's gripping, and both feet are drawn in front of them" {
+  (far, near) = (".far .foot", ".wyvern > .foot")
+  tab = open_page()
+  tab.press("m")
+  expect is_clear_of_discs(tab, far) and is_clear_of_discs(tab, near)
+
+  // She hangs by her near foot, and the other swings.
+  tab.type("Wind", "12")
+  wait(5s)
+  expect tab.has_text(css(".grip"), "Gripping with one foot") and is_clear_of_discs(tab, near)
+  expect tab.count(css(".feet-in-front ~ .forecast")) == 0
+  for (foot, copied) in [(far, ".feet-in-front .far"), (near, ".feet-in-front .near")] {
+    expect first_point(tab, copied, "transform") == first_point(tab, foot, "transform")
+  }
 }

@@ -1,4 +1,4 @@
-.wyvern { --hide: #e8553d; --limb: #c93f33; --skin: #ffab5c; stroke-linecap: round; stroke-linejoin: round; }
+.wyvern, .feet-in-front { --hide: #e8553d; --limb: #c93f33; --skin: #ffab5c; stroke-linecap: round; stroke-linejoin: round; }
 .far { --limb: #922c35; --skin: #d9744a; }
 
 .hide { fill: var(--hide); }

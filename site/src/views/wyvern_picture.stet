@@ -117,9 +117,19 @@ view Leg(figure: Figure, foot: Vector) {
   <path class="limb" stroke-width=".3" d={polyline([@hip, @joint, foot])}/>
   <path class="limb" stroke-width=".62" d={polyline([@hip, @hip.toward(@joint, 0.75)])}/>
   <path class="limb" stroke-width="1" d={polyline([@hip, @hip.toward(@joint, 0.25)])}/>
-  <g class="foot" transform={frame_at(foot, figure)}>
-    <path class="claws" d="M.32 .05q.16 .1 .1 .32M.05 .1q.1 .1 .04 .3M-.28 .05q-.14 .1 -.06 .3"/>
-    <path class="limb" stroke-width=".22" d="M-.26 .04Q0 -.14 .32 .04"/>
+  <g class="foot" transform={frame_at(foot, figure)}><Foot/></g>
+}
+
+view Foot() {
+  <path class="claws" d="M.32 .05q.16 .1 .1 .32M.05 .1q.1 .1 .04 .3M-.28 .05q-.14 .1 -.06 .3"/>
+  <path class="limb" stroke-width=".22" d="M-.26 .04Q0 -.14 .32 .04"/>
+}
+
+// Her feet again, to go over her forecast, since one that's swinging can pass behind a disc.
+pub view FeetInFront(figure: Figure) {
+  <g class="feet-in-front">
+    <g class="far" transform={frame_at(figure.position + figure.right_foot, figure)}><Foot/></g>
+    <g class="near" transform={frame_at(figure.position + figure.left_foot, figure)}><Foot/></g>
   </g>
 }
 
