@@ -78,6 +78,19 @@ pub fn Game.attempt(edit self, move: Move) -> Answer {
       and now.light == was.light
   }
 
+  // Nothing is had for free. A move only reaches her and the turbine by way of the wind and the
+  // hand. If it took no strength, it leaves the wind alone, gives an empty hand nothing to do, and
+  // lengthens no hold.
+  claim identical(@world.turbine, old @world.turbine)
+    and identical(@world.wyvern, old @world.wyvern)
+  claim if old @watch is some(was)
+      and @watch is some(now)
+      and now.strength_parts >= was.strength_parts {
+    identical(@world.wind, old @world.wind)
+      and (old @world.hand.hold is not none or @world.hand.is_as_idle_as(old @world.hand))
+      and (@world.hand.hold is none or now.prepaid_steps == was.prepaid_steps)
+  }
+
   answer = @answer(move)
   if answer != :allowed { return answer }
   cost = @cost(move)
@@ -110,6 +123,21 @@ pub fn Game.step(edit self) {
       now.steps == was.steps + 1 and now.light == was.light + lit_cottages(@world.turbine.rotor)
     }
   }
+
+  // Each step of a hold is paid for, out of its first second or else at 1 strength a second. If it
+  // can't be, the hand opens. Strength only comes back to an empty hand, at 1 every five seconds.
+  claim if old @watch is some(was) and @watch is some(now) and not was.is_over() {
+    if old @world.hand.hold is none or (was.prepaid_steps == 0 and was.strength_parts < 5) {
+      @world.hand.hold is none and now.strength_parts == min(was.strength_parts + 1, 6 * 600)
+    } else if was.prepaid_steps > 0 {
+      now.prepaid_steps == was.prepaid_steps - 1 and now.strength_parts == was.strength_parts
+    } else {
+      now.prepaid_steps == 0 and now.strength_parts == was.strength_parts - 5
+    }
+  }
+
+  // However the hand opens here, that's no fling or tug.
+  claim @world.hand.has_begun_nothing_since(old @world.hand)
 
   if edit @watch is some(watch) and not watch.is_over() {
     if not watch.can_hold_on() { @world.hand.drop() }

@@ -1,4 +1,5 @@
 import ./vector { heading, xy }
+import ./world { Across, Up }
 
 fn Game.run(edit self, seconds: F64) {
   for _ in 0..(120.0 * seconds).round().to_int_clamped() { @step() }
@@ -161,4 +162,81 @@ test "nothing is refused in free play, and a hold lasts" {
   game.make(:grab(on_tower))
   game.run(10.0)
   expect game.is_holding() and game.world.wind.setting == 20 and game.watch is none
+}
+
+type Tenths = Int where 0 <= it <= 40
+type Target = blade | tail | tower | sky
+
+type Deed =
+  | slide(WindSpeed)
+  | fling(Bool)
+  | gust
+  | tug
+  | press(Target)
+  | drag(Across, Up)
+  | lift(Bool)
+
+fn Game.move_for(self, deed: Deed) -> Move {
+  match deed {
+    :slide(speed) => :set_wind(speed)
+    :fling(is_forward) => :fling(if is_forward { 1.0 } else { -1.0 })
+    :gust => :gust
+    :tug => :tug
+    :press(:blade) => :grab(@on_blade())
+    :press(:tail) => :grab(@on_tail())
+    :press(:tower) => :grab(on_tower)
+    :press(:sky) => :grab(on_sky)
+    :drag(x, height) => :move_to(xy(F64(x), -F64(height)))
+    :lift(is_tap) => :release(if is_tap { 0.1 } else { 1.0 })
+  }
+}
+
+// This goes by what a move does in free play, where the game goes by what it's about to do.
+fn price(before: Game, move: Move) -> F64 {
+  var after = copy before
+  after.make(move)
+  match (move, after.world.hand.hold) {
+    (:fling(_), _) | (:grab(_), some(:blade(_, _))) => 3.0
+    (:gust, _) if after.world.wind != before.world.wind => 2.0
+    (:tug, _) | (:grab(_), some(_)) => 1.0
+    else => 0.0
+  }
+}
+
+test "whatever is done, a watch goes as free play would with only the moves that were paid for" (
+  script: List<(Deed, Tenths)>,
+) {
+  set_time_limit(120s)
+  var game = Game.night_watch(), plain = Game.free_play()
+  var strength = 6.0, points = 0.0, steps = 0, held_steps = 0
+  for (deed, tenths) in script {
+    move = game.move_for(deed)
+    cost = price(plain, move)
+    is_allowed = move is not :set_wind(_) and cost <= strength + 1e-6
+    expect (game.attempt(move) == :allowed) == is_allowed
+    if is_allowed and (cost > 0.0 or plain.is_holding()) {
+      plain.make(move)
+      strength -= cost
+      if move is :grab(_) { held_steps = 0 }
+    }
+
+    for _ in 0..12 * tenths {
+      if plain.is_holding() and held_steps >= 120 {
+        if strength + 1e-6 < 1.0 / 120.0 { plain.make(:drop) } else { strength -= 1.0 / 120.0 }
+      }
+
+      if not plain.is_holding() { strength = min(strength + 0.2 / 120.0, 6.0) }
+      plain.make(:set_wind([8, 12, 4, 15][steps / 3600]))
+      plain.step()
+      points += F64(lit_cottages(plain.world.turbine.rotor)) / 120.0
+      (steps, held_steps) = (steps + 1, held_steps + 1)
+
+      game.step()
+      expect game.world.turbine == plain.world.turbine
+        and game.world.wyvern.body == plain.world.wyvern.body
+      expect game.strength().is_near(strength, 1e-6)
+      expect F64(game.night().score()) == (points + 1e-6).floor()
+      if steps == 14400 { return }
+    }
+  }
 }

@@ -148,6 +148,43 @@ pub fn Hand.advance(edit self, seconds: F64) {
   if @tug is some(tug) and tug.seconds_left <= 0.0 { @tug = none }
 }
 
+// Whether both hands are empty, with the same fling and tug under way. They may be anywhere.
+pub spec fn Hand.is_as_idle_as(self, other: Hand) -> Bool {
+  @hold is none
+    and other.hold is none
+    and identical(@fling, other.fling)
+    and identical(@tug, other.tug)
+}
+
+pub spec fn Hand.has_begun_nothing_since(self, was: Hand) -> Bool {
+  (@fling is none or was.fling is not none) and (@tug is none or was.tug is not none)
+}
+
+// Where an empty hand is makes no difference to anything that the world asks of it.
+pub proof fn an_empty_hand_moves_nothing(
+  hand: Hand,
+  other: Hand,
+  turbine: Turbine,
+  body: Motion,
+  figure: Figure,
+) {
+  require hand.is_as_idle_as(other)
+
+  claim identical(hand.push(turbine), other.push(turbine))
+  claim identical(hand.tail_pull(body, figure), other.tail_pull(body, figure))
+  claim identical(hand.grasp_on_tail(figure), other.grasp_on_tail(figure))
+  claim not hand.is_holding_rotor()
+
+  // That stays so as time passes.
+  claim every seconds: F64 { hand.after(seconds).is_as_idle_as(other.after(seconds)) }
+}
+
+spec fn Hand.after(self, seconds: F64) -> Hand {
+  var later = copy self
+  later.advance(seconds)
+  later
+}
+
 pub fn Hand.is_holding_rotor(self) -> Bool { @hold is some(:blade(_, _)) }
 
 // A held blade chases the hand, and the further behind it is, the faster it goes.

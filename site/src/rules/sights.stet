@@ -15,6 +15,7 @@ pub table Sight | title: Str                           | tip: Str {
   village_lit   | "Light the whole village"            | "Ten cottages need 30 kW."
   gale_nap      | "Get her to sleep in a gale"         | "Hold the rotor still, or be patient at 17 m/s."
 }
+
 pub Sight is Json
 
 // A gale that has only just risen may not have woken her yet.

@@ -55,7 +55,11 @@ pub view StartWatch() {
       <shortcuts.KeyCaps keys={key_of(:night_watch)}/>
     </button>
     <span class="best-score">
-      if kept.best.score is some(score) { "Best " <b>"{score.with_commas()}"</b> } else { "No best yet" }
+      if kept.best.score is some(score) {
+        "Best " <b>"{score.with_commas()}"</b>
+      } else {
+        "No best yet"
+      }
     </span>
     if kept.has_failed {
       <small class="unkept">"This browser won't keep your best or your ticks."</small>
