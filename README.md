@@ -55,13 +55,29 @@ both.
   be read, that one starts afresh. If nothing can be kept, the page says so, and they last until a
   reload.
 
-Three rules must always hold:
+Three rules must always hold. Their claims are in game.stet, watch.stet, best.stet and hand.stet.
 
-1. In a watch, nothing that the visitor does moves her, the turbine or the wind unless it's paid for,
-   and strength stays between 0 and 6.
-2. The score is just the light that the village got in that watch, so it never falls, and never
-   passes 1,200.
-3. The best score never falls, and only a finished watch changes it.
+1. **In a watch, nothing that the visitor does moves her, the turbine or the wind unless it's paid
+   for, and strength stays between 0 and 6.** It's proved that:
+   - Until dawn, a move is allowed just when its cost can be paid, and it's then paid in full. The
+     slider never is allowed, and nor is anything after dawn. A refused move changes nothing.
+   - A move that takes no strength leaves the wind alone, lengthens no hold, and gives an empty hand
+     no hold, fling or tug. Where an empty hand is makes no difference to its forces.
+   - Each step of a hold is paid for, or else the hand opens with no fling or tug. Strength comes
+     back only to an empty hand, and stays between 0 and 6.
+
+   The prices, the length of the prepaid second, the night's timetable, what ends a pause and the way
+   from a pointer or a key to a move are only tested. So is that a watch goes just as free play
+   would, given only the moves that were paid for.
+2. **The score is just the light that the village got in that watch, so it never falls, and never
+   passes 1,200.** It's proved to start at 0, and to gain just the lit cottages at each of the
+   watch's 14,400 steps, and nothing from a move or after dawn. The drawing lights its cottages by
+   the same count. How that follows from the rotor's power, and the ranks, are only tested.
+3. **The best score never falls, and only a finished watch changes it.** It's proved that recording
+   a watch changes the best just when that watch is finished and is the first or beats it, and that
+   taking in another tab's best leaves the higher of the two. That the page records each watch at
+   dawn, and the saving and loading, are only tested. A best that's erased or spoiled in the browser
+   is gone after a reload.
 
 ## The rules, and what's proved
 
@@ -116,10 +132,10 @@ and the proofs hold whatever the wind and the hand are. None is left to a check 
    under ten frames a second all stretch those seconds.
 
 Everything else is only tested: the motion of the rotor, blades and tower, her flight, the drawing,
-the readings, the captions and the controls. Three tests do random things to her. One checks that
-the turbine bears all of her weight that isn't accelerating her, and one that the things to try
-agree with what the page shows. The third checks that nothing flies apart, and that she's asleep
-again within 90 seconds of being left in a light breeze.
+the readings, the captions and the controls. Three tests do random things to her in free play. One
+checks that the turbine bears all of her weight that isn't accelerating her, and one that the things
+to try agree with what the page shows. The third checks that nothing flies apart, and that she's
+asleep again within 90 seconds of being left in a light breeze.
 
 ## What the brief left open
 
@@ -151,7 +167,11 @@ again within 90 seconds of being left in a light breeze.
   forecast.stet, perch.stet, feet.stet and hand.stet.
 - forecast.tests has the plain model of her forecast, with its own copy of the physics. A deliberate
   change to the rotor, her weight or her wings has to be made there too.
-- site/src/play.stet has the page's state and its frame loop, and site/src/views draws it.
+- game.stet wraps the world, and every move of the visitor's goes through it, in free play too.
+- site/src/play.stet has the page's state and its frame loop, and site/src/views draws it. kept.stet
+  saves the best score and the ticks, whose types are recorded in saved/.
 
-It uses Stet's look, icons, shortcuts, toasts and tooltips. It leaves out extra/zoomable and
+It uses Stet's look, icons, dialog, shortcuts, toasts and tooltips. It leaves out extra/zoomable and
 extra/gestures, since they move a whole picture, and here a drag has to take hold of something in it.
+A watch's two notices aren't toasts. The wind's has to last five of the world's seconds, and both
+belong beside the turbine.
