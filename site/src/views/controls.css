@@ -47,6 +47,7 @@ input { width: 100%; margin: 0.25rem 0 0.5rem; }
 
 @media (max-width: 40rem) and (orientation: landscape) {
   .buttons { grid-template-columns: 1fr; }
+  .start-watch :global(kbd.shortcut) { display: none; }
 }
 
 @container (max-width: 56rem) {
