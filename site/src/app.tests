@@ -1,5 +1,7 @@
+import json
 import test_tabs { BoundingBox, BrowserTab, becomes_true, css, open_tab, wait }
-import ./helpers { first_point, hub, open_page, start_watch }
+import ./helpers { first_point, hub, open_page, open_with, start_watch }
+import ./rules/sights { Sight }
 import ./rules/vector { xy }
 
 with test_tabs
@@ -75,5 +77,53 @@ test "her longest caption and the note on her forecast both fit below the villag
     for line in tab.bounding_boxes(css(".stage footer p")) {
       expect line.y + line.height <= scene.y + scene.height and not covers_a_cottage(tab, line)
     }
+  }
+}
+
+// The panel is longer than its room on each of these.
+const short_screens = [(320, 568), (390, 800), (844, 390), (1366, 650)]
+
+fn bottom(box: BoundingBox) -> F64 { box.y + box.height }
+
+fn is_in_panel(tab: BrowserTab, target: Str) -> Bool {
+  (box, panel) = (tab.bounding_box(target), tab.bounding_box(css("aside")))
+  panel.y <= box.y and bottom(box) <= bottom(panel)
+}
+
+// The second turn of the wheel finds the panel at its end already.
+fn scroll_past_the_end(tab: BrowserTab) {
+  for _ in 0..2 { tab.scroll_by(css("aside"), 0.0, 2000.0) }
+}
+
+test "in a watch with two ticks, scrolling past the panel's end moves nothing else" {
+  set_time_limit(120s)
+  (width, height) = each(short_screens)
+  tab = open_with("", `["shaken_loose", "village_lit"]`)
+  tab.resize(width, height)
+  tab.press("n")
+  before = tab.bounding_boxes(css(".scene, .scoreboard"))
+  scroll_past_the_end(tab)
+  expect tab.bounding_boxes(css(".scene, .scoreboard")) == before
+  expect is_in_panel(tab, css("summary", text: "Get her to sleep in a gale"))
+  expect bottom(tab.bounding_box(css("aside"))).is_near(F64(height), 0.5)
+}
+
+test "with all eight ticked, the keys reach the panel's last line and leave the scene alone" {
+  set_time_limit(120s)
+  (width, height) = each(short_screens)
+  tab = open_with("", json.encode(Sight.all))
+  tab.resize(width, height)
+  before = tab.bounding_box(css(".scene"))
+  last = css("details:last-of-type summary")
+
+  // That's four tools, the watch, the slider, four buttons and the eight things to try.
+  for _ in 0..18 { tab.press("tab") }
+  expect tab.is_focused(last) and is_in_panel(tab, last)
+  tab.press("enter")
+  expect tab.is_visible(Sight.gale_nap.tip)
+  for _ in 0..2 { tab.press("end") }
+  expect is_in_panel(tab, css(".ending")) and tab.bounding_box(css(".scene")) == before
+  for i, sight in Sight.all {
+    expect tab.name_of(css("details:nth-of-type({i + 1}) summary")) == "{sight.title} (done)"
   }
 }

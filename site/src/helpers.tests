@@ -1,5 +1,5 @@
 // Ways for page tests to read the drawing back, in the world's meters.
-import test_tabs { BrowserTab, css, open_tab, wait }
+import test_tabs { BrowserTab, css, open_blank_tab, open_tab, wait }
 import ./rules/vector { Vector, xy }
 
 pub const scene = ".scene"
@@ -8,6 +8,16 @@ pub const scene = ".scene"
 pub fn open_page() -> BrowserTab {
   tab = open_tab("/")
   tab.set_frame_rate(20)
+  tab
+}
+
+// Opens the page in a browser that has kept this JSON from an earlier visit.
+pub fn open_with(best: Str, seen: Str) -> BrowserTab {
+  tab = open_blank_tab()
+  tab.store(:local, "wyvern-best", best)
+  tab.store(:local, "wyvern-seen", seen)
+  tab.visit("/")
+  tab.set_frame_rate(10)
   tab
 }
 

@@ -1,5 +1,5 @@
-import test_tabs { BrowserTab, css, open_blank_tab, wait }
-import ./helpers { best_shown, figure, open_page, start_watch }
+import test_tabs { BrowserTab, css, wait }
+import ./helpers { best_shown, figure, open_page, open_with, start_watch }
 
 with test_tabs
 
@@ -8,15 +8,6 @@ fn ticks(tab: BrowserTab) -> List<Text> { tab.texts(css(".seen summary")) }
 fn reverse_the_rotor(tab: BrowserTab) {
   tab.type("Wind", "0")
   wait(3s)
-}
-
-fn open_with(best: Str, seen: Str) -> BrowserTab {
-  tab = open_blank_tab()
-  tab.store(:local, "wyvern-best", best)
-  tab.store(:local, "wyvern-seen", seen)
-  tab.visit("/")
-  tab.set_frame_rate(10)
-  tab
 }
 
 test "an abandoned watch leaves the best alone, and its ticks outlast a reload" {
