@@ -1,4 +1,5 @@
 import json
+import random
 import test_tabs { BoundingBox, BrowserTab, becomes_true, css, open_tab, wait }
 import ./helpers { first_point, hub, open_page, open_with, start_watch }
 import ./rules/sights { Sight }
@@ -126,4 +127,57 @@ test "with all eight ticked, the keys reach the panel's last line and leave the 
   for i, sight in Sight.all {
     expect tab.name_of(css("details:nth-of-type({i + 1}) summary")) == "{sight.title} (done)"
   }
+}
+
+const all_screens: List<(Int, Int)> = screens[..] + short_screens
+const scrolling_keys = ["tab", "end", "home", "pagedown", "pageup", "down", "up"]
+
+// The scene and the panel fill the window between them, and the panel ends at its last line.
+fn expect_all_in_place(tab: BrowserTab, width: Int, height: Int, is_watch: Bool) {
+  (scene, panel) = (tab.bounding_box(css(".scene")), tab.bounding_box(css("aside")))
+  expect scene.x == 0.0 and scene.y == 0.0 and bottom(scene) <= F64(height)
+  expect not scene.overlaps(panel) and (panel.x + panel.width).is_near(F64(width), 0.5)
+  expect bottom(panel).is_near(F64(height), 0.5)
+  if is_watch {
+    board = tab.bounding_box(css(".scoreboard"))
+    expect board.y >= 0.0 and bottom(board) <= bottom(scene)
+  }
+
+  is_scrolled = tab.bounding_box(css(".start-watch")).y < panel.y
+  blank = bottom(panel) - bottom(tab.bounding_box(css("aside > :last-child")))
+  expect not is_scrolled or blank < 5.0
+}
+
+// Each run needs a real browser, so the cases are drawn from a few seeds.
+test "whatever is ticked and however the page is scrolled, only the panel moves" {
+  set_time_limit(120s)
+  (screen, is_watch) = (each(0..all_screens.size), each(false, true))
+  var rng = random.new(u64(if is_watch { 100 + screen } else { screen })), ticked = List<Sight>()
+  for sight in Sight.all {
+    if rng.below(2) == 0 { ticked.push(sight) }
+  }
+
+  (width, height) = all_screens[screen]
+  tab = open_with("", json.encode(ticked))
+  tab.resize(width, height)
+  if is_watch { tab.press("n") }
+  for _ in 0..8 {
+    match rng.below(5) {
+      0 => tab.scroll_by(css("aside"), 0.0, F64(rng.below(2000) - 500))
+      1 => tab.scroll_by(css(".scene"), 0.0, F64(rng.below(2000) - 500))
+      2 => {
+        tab.finger_down(css("aside"), 5.0, 100.0)
+        tab.finger_move(css("aside"), 5.0, F64(rng.below(200)))
+        tab.finger_up()
+      }
+      3 => tab.press(scrolling_keys[rng.below(scrolling_keys.size)])
+      else => tab.press_in(css("details:nth-of-type({rng.below(8) + 1}) summary"), "enter")
+    }
+
+    expect_all_in_place(tab, width, height, is_watch)
+  }
+
+  scroll_past_the_end(tab)
+  expect_all_in_place(tab, width, height, is_watch)
+  expect is_in_panel(tab, css("aside > :last-child > :last-child"))
 }
