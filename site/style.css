@@ -14,6 +14,8 @@
   --panel-width: min(22.5rem, 100vw - 20rem);
 }
 
+/* A swipe past the panel's end doesn't bounce the page. On the panel, this would stop a zoomed page from panning. */
+html { overscroll-behavior-y: none; }
 body { margin: 0; background: var(--night); }
 
 main {
@@ -39,7 +41,8 @@ h2 { margin: 0; font: 600 1.15rem / 1.3 var(--font-heading); color: var(--cream)
 .stage footer p { margin: 0; font-size: min(clamp(0.7rem, 1.1vw, 0.875rem), 1.35 * var(--meter)); line-height: 1.35; color: #b5d3d6; text-align: center; }
 .stage footer .caption { font: italic min(clamp(1rem, 1.9vw, 1.5rem), 1.9 * var(--meter)) / 1.2 var(--font-heading); color: var(--cream); }
 
-aside { padding: 0.25rem 1.25rem; overflow-y: auto; }
+/* Only the panel scrolls. It's positioned so that its .sr-only text scrolls too, and can't lengthen the page. */
+aside { position: relative; padding: 0.25rem 1.25rem; overflow-y: auto; }
 aside > section { padding: 0.9rem 0; }
 aside > section + section { border-top: 1px solid var(--rule); }
 
