@@ -129,7 +129,9 @@ test "with all eight ticked, the keys reach the panel's last line and leave the 
   }
 }
 
-const all_screens: List<(Int, Int)> = screens[..] + short_screens
+// A window of 1366 by 650, with the browser zoomed to 200, 300 and 400%.
+const zoomed_screens = [(683, 325), (455, 217), (341, 162)]
+const all_screens: List<(Int, Int)> = screens[..] + short_screens + zoomed_screens
 const scrolling_keys = ["tab", "end", "home", "pagedown", "pageup", "down", "up"]
 
 // The scene and the panel fill the window between them, and the panel ends at its last line.
@@ -166,8 +168,9 @@ test "whatever is ticked and however the page is scrolled, only the panel moves"
       0 => tab.scroll_by(css("aside"), 0.0, F64(rng.below(2000) - 500))
       1 => tab.scroll_by(css(".scene"), 0.0, F64(rng.below(2000) - 500))
       2 => {
-        tab.finger_down(css("aside"), 5.0, 100.0)
-        tab.finger_move(css("aside"), 5.0, F64(rng.below(200)))
+        start = 0.5 * tab.bounding_box(css("aside")).height
+        tab.finger_down(css("aside"), 5.0, start)
+        tab.finger_move(css("aside"), 5.0, start * F64(rng.below(20)) / 10.0)
         tab.finger_up()
       }
       3 => tab.press(scrolling_keys[rng.below(scrolling_keys.size)])
