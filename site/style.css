@@ -57,8 +57,8 @@ aside > section + section { border-top: 1px solid var(--rule); }
   .toast { padding-block: 0.2rem; }
 }
 
-/* On an upright phone the scene stays in view, and the panel scrolls under it. */
-@media (max-width: 50rem) and (orientation: portrait) {
+/* On an upright phone, or in a window that's zoomed too far to fit them side by side, the panel goes under the scene. */
+@media (max-width: 50rem) and (orientation: portrait), (width < 28rem) {
   :root { --panel-width: 100vw; --stage-height: min(62dvh, 125vw); }
   main { grid-template: var(--stage-height) minmax(0, 1fr) / minmax(0, 1fr); }
   hgroup { top: 0.75rem; left: 1rem; }
@@ -67,6 +67,6 @@ aside > section + section { border-top: 1px solid var(--rule); }
 }
 
 /* Where the buttons reach the bottom of the screen, toasts go above them. */
-@media (max-height: 46rem) and (max-width: 50rem) and (orientation: portrait) {
+@media (max-height: 46rem) and (max-width: 50rem) and (orientation: portrait), (max-height: 46rem) and (width < 28rem) {
   .toasts { --toasts-inset: calc(var(--stage-height) + 0.25rem) 0.5rem auto auto; }
 }
