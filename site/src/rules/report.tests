@@ -1,4 +1,5 @@
 import ./choice
+import ./game { Game, Move }
 import ./perch { all_perches }
 import ./world { film }
 import ./wyvern { Surroundings }
@@ -20,6 +21,48 @@ test "the history has ten samples a second, and forgets all but the last thirty 
     expect sample
       == Sample { rpm: rpm(then.turbine.rotor), is_aboard: then.wyvern.feet.is_touching() }
   }
+}
+
+// Each caption that comes up in the first `seconds`, if this move is made at 1 second. Its time is
+// to the nearest hundredth.
+fn captions_after(move: Move, seconds: Int) -> List<(F64, Text)> {
+  var game = Game.free_play(), narrator = Narrator(World())
+  var captions: List<(F64, Text)> = [(0.0, narrator.caption)]
+  for step in 1..=120 * seconds {
+    game.step()
+    narrator.observe(game.world)
+    if captions.last()?.1 != narrator.caption {
+      captions.push(((F64(step) / 120.0).round_to(2), narrator.caption))
+    }
+
+    if step == 120 { _ = game.attempt(move) }
+  }
+
+  captions
+}
+
+test "after a fling, she's said to clamber as soon as she sets off, and never to wait" {
+  expect captions_after(:fling(1.0), 6) == [
+    (0.0, "She's fast asleep."),
+    (1.21, "She clings on with both feet."),
+    (1.93, "She clambers toward a better perch."),
+    (3.55, "That was more than she could hold!"),
+    (5.75, "She circles back, eyeing the blades."),
+  ]
+}
+
+test "in a rising wind, the caption goes straight from her sleep to her hang" {
+  expect captions_after(:set_wind(12), 5)
+    == [(0.0, "She's fast asleep."), (4.91, "She hangs by one foot.")]
+}
+
+test "after a gust she's said to clamber at once, but to doze only when she has settled" {
+  captions = captions_after(:gust, 9)
+  expect captions[..2]
+    == [(0.0, "She's fast asleep."), (2.84, "She clambers toward a better perch.")]
+  (seconds, _) = captions.first_where(it => it.1 == "This will do. Her eyelids droop…")
+    else panic("she never dozed")
+  expect seconds.is_near(8.6, 0.05)
 }
 
 test "no caption flashes past, unless a fall cuts it short" {
