@@ -29,7 +29,7 @@ view Page() {
       <Toolbar/>
       <Notices/>
       <footer>
-        <p class="caption" role="status">{play.narrator.caption}</p>
+        <p class="caption" role="status">{play.narrator.caption.words}</p>
         if play.shows_thoughts {
           <p>"Each perch shows the seconds she expects it to stay level."</p>
         }

@@ -24,8 +24,24 @@ pub fn lit_cottages(rotor: Rotor) -> Int {
   (power(rotor) / kilowatts_per_cottage).floor().to_int_clamped(low: 0, high: cottage_count)
 }
 
+pub table Caption | words: Str {
+  claws_in        | "That is her tail. She digs her claws in."
+  kite            | "She is not a kite."
+  asleep          | "She's fast asleep."
+  clinging        | "She clings on with both feet."
+  dozing          | "This will do. Her eyelids droop…"
+  waiting         | "She waits for her perch to come level."
+  clambering      | "She clambers toward a better perch."
+  hanging         | "She hangs by one foot."
+  torn_off        | "That was more than she could hold!"
+  gave_up         | "Nothing in reach will stay level. She lets go."
+  circling        | "She circles back, eyeing the blades."
+  landing         | "She's picked a perch, and swoops in."
+  missed          | "Too fast! She missed her perch."
+}
+
 // Keeps each caption up for long enough to be read.
-pub type Narrator { pub readonly caption: Text, seconds_left: F64 = 0.0 }
+pub type Narrator { pub readonly caption: Caption, seconds_left: F64 = 0.0 }
 
 pub fn Narrator.new(world: World) -> Narrator { Narrator { caption: describe(world) } }
 
@@ -40,29 +56,25 @@ pub fn Narrator.observe(edit self, world: World) {
   }
 }
 
-fn describe(world: World) -> Str {
+fn describe(world: World) -> Caption {
   wyvern = world.wyvern
   around = world.surroundings()
   if around.tail_pull is not none {
-    return if wyvern.feet.is_touching() {
-      "That is her tail. She digs her claws in."
-    } else {
-      "She is not a kite."
-    }
+    return if wyvern.feet.is_touching() { :claws_in } else { :kite }
   }
 
   match wyvern.activity {
-    :resting(_) if wyvern.is_asleep() => "She's fast asleep."
-    :resting(_) if wyvern.is_clinging() => "She clings on with both feet."
-    :resting(perch) if is_level(world.turbine.rotor, perch) => "This will do. Her eyelids droop…"
-    :resting(_) => "She waits for her perch to come level."
-    :clambering(_) => "She clambers toward a better perch."
-    :hanging(_) => "She hangs by one foot."
-    :falling(:torn_off) => "That was more than she could hold!"
-    :falling(:gave_up) => "Nothing in reach will stay level. She lets go."
-    :circling => "She circles back, eyeing the blades."
-    :landing(_) => "She's picked a perch, and swoops in."
-    :missed => "Too fast! She missed her perch."
+    :resting(_) if wyvern.is_asleep() => :asleep
+    :resting(_) if wyvern.is_clinging() => :clinging
+    :resting(perch) if is_level(world.turbine.rotor, perch) => :dozing
+    :resting(_) => :waiting
+    :clambering(_) => :clambering
+    :hanging(_) => :hanging
+    :falling(:torn_off) => :torn_off
+    :falling(:gave_up) => :gave_up
+    :circling => :circling
+    :landing(_) => :landing
+    :missed => :missed
   }
 }
 

@@ -27,12 +27,12 @@ test "the history has ten samples a second, and forgets all but the last thirty 
 // to the nearest hundredth.
 fn captions_after(move: Move, seconds: Int) -> List<(F64, Text)> {
   var game = Game.free_play(), narrator = Narrator(World())
-  var captions: List<(F64, Text)> = [(0.0, narrator.caption)]
+  var captions: List<(F64, Text)> = [(0.0, narrator.caption.words)]
   for step in 1..=120 * seconds {
     game.step()
     narrator.observe(game.world)
-    if captions.last()?.1 != narrator.caption {
-      captions.push(((F64(step) / 120.0).round_to(2), narrator.caption))
+    if captions.last()?.1 != narrator.caption.words {
+      captions.push(((F64(step) / 120.0).round_to(2), narrator.caption.words))
     }
 
     if step == 120 { _ = game.attempt(move) }
@@ -69,7 +69,7 @@ test "no caption flashes past, unless a fall cuts it short" {
   var world = World(), narrator = Narrator(World()), steps_shown = 1000
   world.wind.setting = each(12, 20)
   for frame in film(edit world, 60.0) {
-    before = copy narrator.caption
+    before = narrator.caption
     narrator.observe(frame)
     steps_shown += 1
     if frame.wyvern.activity is :falling(_) { expect narrator.caption == describe(frame) }
@@ -92,7 +92,7 @@ test "when she lets go beside a perch that's level for a moment, the caption all
     if world.wyvern.activity == :falling(:gave_up) and is_any_level { break }
   }
 
-  expect describe(world) == "Nothing in reach will stay level. She lets go."
+  expect describe(world).words == "Nothing in reach will stay level. She lets go."
 }
 
 // Whether what a caption says is so, in the step that brings it up. A new caption needs a row here.
@@ -138,7 +138,7 @@ test "in ten minutes of wind and mischief, every caption comes up, and is true w
     for _ in 0..120 {
       before = copy world
       world.step()
-      caption = describe(world)
+      caption = describe(world).words
       if caption == last { continue }
       last = caption
       captions.add(caption)
