@@ -47,6 +47,10 @@ pub fn Narrator.new(world: World) -> Narrator { Narrator { caption: describe(wor
 
 // This is called once after each of the world's steps. A fall or a miss is news that can't wait.
 pub fn Narrator.observe(edit self, world: World) {
+  // While she's clambering or hanging, the caption says so, unless it's about her tail.
+  claim if world.wyvern.activity is :clambering(_) { @caption is :clambering | :claws_in }
+  claim if world.wyvern.activity is :hanging(_) { @caption is :hanging | :claws_in }
+
   @seconds_left -= step_seconds
   is_news = world.wyvern.activity is :falling(_) | :missed
   latest = describe(world)

@@ -1,7 +1,8 @@
 import ./choice
 import ./game { Game, Move }
 import ./perch { all_perches }
-import ./world { film }
+import ./wind { WindSpeed }
+import ./world { Mischief, film, film_after }
 import ./wyvern { Surroundings }
 
 expect rpm(Rotor { angle: 0.0, spin: tau / 4.0 }).is_near(15.0, 1e-9)
@@ -77,6 +78,46 @@ test "no caption flashes past, unless a fall cuts it short" {
     expect steps_shown >= 84 or frame.wyvern.activity is :falling(_)
     steps_shown = 0
   }
+}
+
+fn has_set_off(before: World, now: World) -> Bool {
+  match now.wyvern.activity {
+    :clambering(_) => before.wyvern.activity is not :clambering(_)
+    :hanging(_) => before.wyvern.activity is not :hanging(_)
+    else => false
+  }
+}
+
+// Checks that each caption comes up neither sooner nor later than it should. The frames are one
+// step apart, so 60 of them make half a second, 84 make 0.7 and 264 make 2.2.
+fn expect_timely_captions(frames: [World]) {
+  truths = frames.map(frame => describe(frame))
+  var narrator = Narrator(frames[0]), due = 0
+  for i in 1..frames.size {
+    before = narrator.caption
+    narrator.observe(frames[i])
+    is_fall = frames[i].wyvern.activity is :falling(_) | :missed
+    has_lasted = i >= 60 and truths[i - 60..i].all(truth => truth == truths[i])
+    is_ready = i >= due and (has_lasted or truths[i] is not :waiting | :dozing)
+    is_urgent = is_fall or has_set_off(frames[i - 1], frames[i])
+    expect narrator.caption == if is_urgent or is_ready { truths[i] } else { before }
+    if narrator.caption != before {
+      due = i + (if is_fall { 264 } else { 84 })
+    }
+  }
+}
+
+test "whatever is done to her, each caption comes up just when it should" (
+  wind: WindSpeed,
+  script: List<(Mischief, u8)>,
+) {
+  set_time_limit(120s)
+  var world = World(), frames: List<World> = [World()]
+  world.wind.setting = wind
+  frames.append(film(edit world, 3.0))
+  for (mischief, pause) in script { frames.append(film_after(edit world, mischief, pause)) }
+  frames.append(film(edit world, 5.0))
+  expect_timely_captions(frames)
 }
 
 test "when she lets go beside a perch that's level for a moment, the caption allows for it" {
