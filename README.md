@@ -19,6 +19,10 @@ SVG, written in Stet. Stet's pages are experimental, and this one has only been 
   one too, if it's under a quarter of a second by your own clock.
 - **Read her mind** (M) to see her forecast for each perch in reach. There's also slow motion (S)
   and a pause (P), which ends when you grab something, or press for a fling, a tug or a gust.
+- **The caption** follows her thinking, and her tail's comes first while it's held. Each stays for at
+  least 0.7 of the world's seconds, or 2.2 after a fall or a miss. A fall, a miss, or the start of a
+  clamber or a hang cuts that short. That she's waiting or dozing off is only said once it has been
+  so for half a second without a break, and until then the earlier caption stays.
 - **Things to try** ticks itself off. A gale has to have blown for two seconds before a nap in it
   counts. Start over and a reload both keep the ticks.
 
@@ -130,12 +134,17 @@ and the proofs hold whatever the wind and the hand are. None is left to a check 
    only tested. So is that she has a quarter of a second on both feet before she hangs again, and
    that the page takes 120 steps a second. Slow motion, a pause, a hidden tab and a screen with
    under ten frames a second all stretch those seconds.
+8. **While she's clambering or hanging, the caption never says that she's asleep, dozing off, waiting
+   or clinging on with both feet.** After each step that the narrator is shown, its caption is the
+   one for what she's doing, or else the one about her tail. Which of those two it is, their words,
+   and that the page shows the narrator every step and draws its caption, are only tested.
 
 Everything else is only tested: the motion of the rotor, blades and tower, her flight, the drawing,
-the readings, the captions and the controls. Three tests do random things to her in free play. One
-checks that the turbine bears all of her weight that isn't accelerating her, and one that the things
-to try agree with what the page shows. The third checks that nothing flies apart, and that she's
-asleep again within 90 seconds of being left in a light breeze.
+the layout, the readings, the other captions and the controls. Four tests do random things to her in
+free play. One checks that the turbine bears all of her weight that isn't accelerating her, one that
+the things to try agree with what the page shows, and one that each caption comes up just when it
+should. The fourth checks that nothing flies apart, and that she's asleep again within 90 seconds of
+being left in a light breeze.
 
 ## What the brief left open
 
@@ -164,7 +173,7 @@ asleep again within 90 seconds of being left in a light breeze.
 
 - site/src/rules has the simulation, with no vars or views. Start at world.stet, which steps it 120
   times a second. The rules above are there and in wyvern.stet, mind.stet, choice.stet,
-  forecast.stet, perch.stet, feet.stet and hand.stet.
+  forecast.stet, perch.stet, feet.stet, hand.stet and report.stet.
 - forecast.tests has the plain model of her forecast, with its own copy of the physics. A deliberate
   change to the rotor, her weight or her wings has to be made there too.
 - game.stet wraps the world, and every move of the visitor's goes through it, in free play too.

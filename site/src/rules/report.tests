@@ -25,18 +25,17 @@ test "the history has ten samples a second, and forgets all but the last thirty 
 }
 
 // Each caption that comes up in the first `seconds`, if this move is made at 1 second. Its time is
-// to the nearest hundredth.
+// the start of its step, to the nearest hundredth.
 fn captions_after(move: Move, seconds: Int) -> List<(F64, Text)> {
   var game = Game.free_play(), narrator = Narrator(World())
   var captions: List<(F64, Text)> = [(0.0, narrator.caption.words)]
-  for step in 1..=120 * seconds {
+  for step in 0..120 * seconds {
+    if step == 120 { _ = game.attempt(move) }
     game.step()
     narrator.observe(game.world)
     if captions.last()?.1 != narrator.caption.words {
       captions.push(((F64(step) / 120.0).round_to(2), narrator.caption.words))
     }
-
-    if step == 120 { _ = game.attempt(move) }
   }
 
   captions
@@ -45,10 +44,10 @@ fn captions_after(move: Move, seconds: Int) -> List<(F64, Text)> {
 test "after a fling, she's said to clamber as soon as she sets off, and never to wait" {
   expect captions_after(:fling(1.0), 6) == [
     (0.0, "She's fast asleep."),
-    (1.21, "She clings on with both feet."),
+    (1.2, "She clings on with both feet."),
     (1.93, "She clambers toward a better perch."),
     (3.55, "That was more than she could hold!"),
-    (5.75, "She circles back, eyeing the blades."),
+    (5.76, "She circles back, eyeing the blades."),
   ]
 }
 
@@ -66,20 +65,6 @@ test "after a gust she's said to clamber at once, but to doze only when she has 
   expect seconds.is_near(8.6, 0.05)
 }
 
-test "no caption flashes past, unless a fall cuts it short" {
-  var world = World(), narrator = Narrator(World()), steps_shown = 1000
-  world.wind.setting = each(12, 20)
-  for frame in film(edit world, 60.0) {
-    before = narrator.caption
-    narrator.observe(frame)
-    steps_shown += 1
-    if frame.wyvern.activity is :falling(_) { expect narrator.caption == describe(frame) }
-    if narrator.caption == before { continue }
-    expect steps_shown >= 84 or frame.wyvern.activity is :falling(_)
-    steps_shown = 0
-  }
-}
-
 fn has_set_off(before: World, now: World) -> Bool {
   match now.wyvern.activity {
     :clambering(_) => before.wyvern.activity is not :clambering(_)
@@ -88,8 +73,25 @@ fn has_set_off(before: World, now: World) -> Bool {
   }
 }
 
+test "no caption flashes past, unless a fall, a clamber or a hang cuts it short" {
+  var world = World(), narrator = Narrator(World()), steps_shown = 1000
+  world.wind.setting = each(12, 20)
+  frames = film(edit world, 60.0)
+  for i, frame in frames {
+    before = narrator.caption
+    narrator.observe(frame)
+    steps_shown += 1
+    if frame.wyvern.activity is :falling(_) { expect narrator.caption == describe(frame) }
+    if narrator.caption == before { continue }
+    expect steps_shown >= 84
+      or frame.wyvern.activity is :falling(_)
+      or has_set_off(frames[i - 1], frame)
+    steps_shown = 0
+  }
+}
+
 // Checks that each caption comes up neither sooner nor later than it should. The frames are one
-// step apart, so 60 of them make half a second, 84 make 0.7 and 264 make 2.2.
+// step apart, so 60 of them make half a second and 84 make 0.7. After rounding, 2.2 takes 265.
 fn expect_timely_captions(frames: [World]) {
   truths = frames.map(frame => describe(frame))
   var narrator = Narrator(frames[0]), due = 0
@@ -102,7 +104,7 @@ fn expect_timely_captions(frames: [World]) {
     is_urgent = is_fall or has_set_off(frames[i - 1], frames[i])
     expect narrator.caption == if is_urgent or is_ready { truths[i] } else { before }
     if narrator.caption != before {
-      due = i + (if is_fall { 264 } else { 84 })
+      due = i + (if is_fall { 265 } else { 84 })
     }
   }
 }

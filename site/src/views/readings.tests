@@ -72,6 +72,16 @@ test "the caption and the grip follow her through a gale" {
   expect becomes_true(20s, () => says(tab, "She's picked a perch, and swoops in."))
 }
 
+test "after a fling, the page says that she clambers as soon as she does" {
+  tab = open_page()
+  wait(1050ms)
+  tab.press("f")
+  wait(500ms)
+  expect says(tab, "She clings on with both feet.")
+  wait(600ms)
+  expect says(tab, "She clambers toward a better perch.")
+}
+
 test "when a fling spoils her landing, the caption says that she missed for two seconds" {
   set_time_limit(120s)
   tab = open_page()
