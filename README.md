@@ -34,6 +34,8 @@ free play. Neither records a score. Every time here is the world's, so a pause o
 stretches them all alike. She and the turbine follow the same rules in both, and ticks are earned in
 both.
 
+- **Each watch says what it's for.** "Keep the village lit until dawn" shows for its first five
+  seconds, where the wind's changes are announced. A screen reader is told of both alike.
 - **The night sets the wind:** 8 m/s, then 12 at 30 seconds, 4 at 60 and 15 at 90. Each change is
   announced five seconds ahead.
 - **Each lit cottage earns a point a second.** Fractions add up, and the total is rounded down.
@@ -182,5 +184,5 @@ being left in a light breeze.
 
 It uses Stet's look, icons, dialog, shortcuts, toasts and tooltips. It leaves out extra/zoomable and
 extra/gestures, since they move a whole picture, and here a drag has to take hold of something in it.
-A watch's two notices aren't toasts. The wind's has to last five of the world's seconds, and both
-belong beside the turbine.
+A watch's three notices aren't toasts. Its aim and the wind's have to last five of the world's
+seconds, and all three belong beside the turbine.

@@ -63,6 +63,23 @@ test "no message covers a cottage, and a toast covers none of the four buttons" 
   }
 }
 
+test "a watch's aim and a refusal can both be read, and neither covers a cottage" {
+  set_time_limit(120s)
+  tab = start_watch()
+  for _ in 0..3 { tab.press("f") }
+  expect tab.texts(css(".notices p")) == ["Keep the village lit until dawn", "Not enough strength"]
+  for (width, height) in screens[..] + short_screens {
+    tab.resize(width, height)
+    (aim, refusal) = (tab.bounding_box(css(".aim")), tab.bounding_box(css(".refusal")))
+    scene = tab.bounding_box(css(".scene"))
+    expect not aim.overlaps(refusal)
+    for notice in [aim, refusal] {
+      expect notice.x >= 0.0 and notice.x + notice.width <= scene.width
+      expect notice.overlaps(scene) and not covers_a_cottage(tab, notice)
+    }
+  }
+}
+
 test "her longest caption and the note on her forecast both fit below the village" {
   set_time_limit(120s)
 

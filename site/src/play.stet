@@ -17,6 +17,7 @@ const slow_motion_rate = 0.25
 
 pub var game = Game.free_play()
 pub live world = @game.world
+pub var game_number = 0
 pub var history = History()
 pub var narrator = Narrator(World())
 var spotter = Spotter()
@@ -183,6 +184,7 @@ pub fn obey(command: Command) {
 
 fn begin(take fresh: Game) {
   @game = fresh
+  @game_number += 1
   @dawn = none
   @history = History()
   @narrator = Narrator(@world)

@@ -6,6 +6,7 @@ import ./wind { WindSpeed }
 pub const steps_per_second = 120
 pub const steps_until_dawn = 120 * steps_per_second
 const warning_steps = 5 * steps_per_second
+const opening_steps = 5 * steps_per_second
 
 // Strength is counted in parts, of which one comes back at each step.
 pub const parts_per_strength = 5 * steps_per_second
@@ -36,6 +37,7 @@ pub type Watch {
 
 pub fn Watch.new() -> Watch { Watch {} }
 
+pub fn Watch.has_just_begun(self) -> Bool { @steps < opening_steps }
 pub fn Watch.is_over(self) -> Bool { @steps == steps_until_dawn }
 pub fn Watch.seconds_left(self) -> Int { (steps_until_dawn - @steps).ceil_div(steps_per_second) }
 

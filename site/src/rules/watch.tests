@@ -31,6 +31,14 @@ test "a village that's lit all night earns 1,200" {
   expect watch.seconds_left() == 0 and watch.score() == 1200 and watch.is_over()
 }
 
+test "a watch has just begun for its first five seconds, and never again" {
+  var watch = Watch()
+  for step in 0..14400 {
+    expect watch.has_just_begun() == (step < 600)
+    watch.shine(0, 1)
+  }
+}
+
 test "a total is ranked rounded down" {
   (tenths, title) = each(
     (0, "A dark night"),

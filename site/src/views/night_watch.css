@@ -17,7 +17,7 @@ dd { margin: 0; font-size: 1.6rem; line-height: 1.15; font-variant-numeric: tabu
 /* These go below the blades and above the village. */
 .notices { inset: auto 0 calc(10 * var(--meter)); display: flex; flex-wrap: wrap; justify-content: center; gap: 0.25rem; }
 .notices p { margin: 0; padding: 0.15em 0.7em; font-weight: 600; color: var(--night); border-radius: 1em; }
-.coming { background: var(--cream); }
+.aim, .coming { background: var(--cream); }
 .refusal { background: var(--ember); }
 
 @container (max-width: 34rem) {

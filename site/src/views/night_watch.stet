@@ -34,6 +34,10 @@ pub view Scoreboard(watch: Watch) {
 // This is drawn in free play too, since a screen reader only hears of changes to what's there.
 pub view Notices() {
   <div class="notices" role="status" aria-atomic="false">
+    if play.game.watch is some(watch) and watch.has_just_begun() {
+      // The key has it announced again if a watch is restarted while it's still up.
+      <p class="aim" key={play.game_number}>"Keep the village lit until dawn"</p>
+    }
     if play.game.watch?.coming_wind() is some(speed) {
       <p class="coming">"{speed} m/s is coming"</p>
     }

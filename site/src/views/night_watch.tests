@@ -6,6 +6,8 @@ import ../rules/vector { heading, xy }
 
 with test_tabs
 
+const aim = "Keep the village lit until dawn"
+
 fn figures(tab: BrowserTab) -> List<Text> { tab.texts(css(".scoreboard dd")) }
 fn notices(tab: BrowserTab) -> List<Text> { tab.texts(css(".notices p")) }
 fn is_paused(tab: BrowserTab) -> Bool { tab.attribute("Pause", "aria-pressed") == "true" }
@@ -27,6 +29,31 @@ test "a watch starts from the opening scene, unpaused and with nothing held, and
     expect trunk(tab).distance_to(start) < 0.1 and not is_holding(tab) and not is_paused(tab)
     tab.pointer_up()
   }
+}
+
+test "each watch says what it's for, for five of the world's seconds, and free play never does" {
+  tab = open_page()
+  wait(100ms)
+  expect notices(tab).is_empty()
+  for _ in 0..2 {
+    tab.press("n")
+    expect tab.texts(css("[role=status] > p")) == [aim]
+    wait(4900ms)
+    tab.press("p")
+    wait(10s)
+    expect notices(tab) == [aim]
+    tab.press("p")
+    wait(200ms)
+    expect notices(tab).is_empty()
+  }
+
+  tab.press("n")
+  wait(4s)
+  for key in ["n", "s"] { tab.press(key) }
+  wait(19600ms)
+  expect notices(tab) == [aim]
+  tab.click("Start over")
+  expect notices(tab).is_empty()
 }
 
 test "the night moves the slider, and says so beforehand" {
@@ -53,10 +80,10 @@ test "the night moves the slider, and says so beforehand" {
 test "what can't be paid for is refused, says so, and ends no pause" {
   tab = start_watch()
   for _ in 0..2 { tab.press("f") }
-  expect figure(tab, "strength") == "0.0" and notices(tab).is_empty()
+  expect figure(tab, "strength") == "0.0" and notices(tab) == [aim]
   wait(4900ms)
   tab.press("t")
-  expect figure(tab, "strength") == "0.9" and notices(tab) == ["Not enough strength"]
+  expect figure(tab, "strength") == "0.9" and notices(tab) == [aim, "Not enough strength"]
   wait(200ms)
   tab.press("t")
   expect figure(tab, "strength") == "0.0"
@@ -126,7 +153,7 @@ test "the sky is free, a tap on her tail costs 1, and with 2 left a blade isn't 
   point_at(tab, blade_tip(tab))
   tab.pointer_down()
   expect not is_holding(tab) and is_paused(tab) and figure(tab, "strength") == "2.0"
-  expect notices(tab) == ["Not enough strength"]
+  expect notices(tab) == [aim, "Not enough strength"]
 }
 
 test "the keys still work if the slider had the focus when the watch began" {
