@@ -90,4 +90,5 @@ test "dawn ends a drag, and on a phone the card covers no cottage and no button"
   expect not tab.bounding_boxes(css(".walls, .roof, .buttons")).any(box => box.overlaps(place))
   tab.click("Another watch")
   expect figure(tab, "time") == "2:00"
+  expect tab.texts(css(".notices p")) == ["Keep the village lit until dawn"]
 }
