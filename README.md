@@ -25,6 +25,10 @@ SVG, written in Stet. Stet's pages are experimental, and this one has only been 
   so for half a second without a break, and until then the earlier caption stays.
 - **Things to try** ticks itself off. A gale has to have blown for two seconds before a nap in it
   counts. Start over and a reload both keep the ticks.
+- **Only the panel scrolls,** as far as its last line, and keys scroll it once the focus is in it.
+  Whatever is ticked, the whole scene stays in view, with the scoreboard in a watch. That's only
+  tested, on twelve sizes of window. The panel goes under the scene on an upright phone, or in any
+  window under 448 pixels wide, as a zoomed one may be.
 
 ## The night watch
 
