@@ -10,6 +10,13 @@ SVG, written in Stet. Stet's pages are experimental, and this one has only been 
     stet prove          # proves the claims
     stet release        # writes the site to site/dist
 
+## An open question
+
+**Should there be any going back in a night watch?** The ticket for Go back 5 seconds doesn't mention
+the watch. There it would move her for nothing and lower the score, which the watch's first two
+rules forbid. So a watch refuses it. To allow it, those two rules would have to change, and you'd
+have to say whether such a watch can set a best.
+
 ## How to use it
 
 - **Drag or flick a blade, drag the tower, or pull her tail,** with a mouse or a finger. A blade is
@@ -29,6 +36,28 @@ SVG, written in Stet. Stet's pages are experimental, and this one has only been 
   Whatever is ticked, the whole scene stays in view, with the scoreboard in a watch. That's only
   tested, on twelve sizes of window. The panel goes under the scene on an upright phone, or in any
   window under 448 pixels wide, as a zoomed one may be.
+
+## Going back
+
+In free play, **Go back 5 seconds** (R) puts everything back as it was five of the world's seconds
+ago: her, the turbine, the wind and its slider, the cottages, the caption, the chart and the figures.
+
+- **What you did since is undone,** even if you did it at that very moment, as you can in a pause. A
+  fling, a tug or a gust that was already under way carries on.
+- **It stops at the moment that the scene began afresh, or that it last went back to.** So pressing
+  it again soon after shows the same moment again.
+- **Afterwards nothing is held.** That's no fling or tug, and it takes a new press to hold again.
+- **Pause, Slow motion and Read her mind stay as they're set.** In a pause, the earlier scene and her
+  forecasts for it are drawn at once. The two hints for a newcomer don't come back.
+- **The ticks stay,** but time that's been undone doesn't count toward a new one.
+- **A watch refuses it.** There the button is dimmed, and a press only says "No going back in a watch".
+
+Three rules must always hold.
+
+1. **If nothing was held at the moment that you go back to, she and the turbine go on just as they
+   would have if you'd touched nothing since.**
+2. **Going back never takes away a tick.**
+3. **If you never go back, it makes no difference that you could.**
 
 ## The night watch
 
