@@ -4,23 +4,23 @@ import ./kept
 import ./rules/choice { Prospect }
 import ./rules/game { Game, Move }
 import ./rules/hand { hold_at }
-import ./rules/report { History, Narrator }
-import ./rules/sights { Sight, Spotter }
+import ./rules/sights { Sight }
+import ./rules/timeline { Timeline }
 import ./rules/vector { Vector }
 import ./rules/watch { Score }
 import ./rules/wind { WindSpeed }
-import ./rules/world { World, step_seconds }
+import ./rules/world { step_seconds }
 
 // A hidden tab gets no frames, so a long gap between two counts as this many seconds.
 const longest_frame = 0.1
 const slow_motion_rate = 0.25
 
-pub var game = Game.free_play()
+var timeline = Timeline(Game.free_play())
+pub live game = @timeline.now.game
 pub live world = @game.world
+pub live history = @timeline.now.history
+pub live narrator = @timeline.now.narrator
 pub var game_number = 0
-pub var history = History()
-pub var narrator = Narrator(World())
-var spotter = Spotter()
 
 // How the watch ended, once it has.
 pub data Dawn { score: Score, is_new_best: Bool }
@@ -62,19 +62,16 @@ fn advance(seconds: F64) {
   @spare_seconds += seconds
   while @spare_seconds >= step_seconds {
     @spare_seconds -= step_seconds
-    @game.step()
+    @timeline.step()
     if @world.hand.hold is none { @holding_pointer = none }
-    @history.observe(@world)
-    @narrator.observe(@world)
     look_for_sights()
     look_for_dawn()
   }
 }
 
 fn look_for_sights() {
-  @spotter.observe(@world)
   for sight in Sight.all {
-    if kept.seen.has(sight) or not @spotter.sees(sight, @world) { continue }
+    if kept.seen.has(sight) or not @timeline.now.spotter.sees(sight, @world) { continue }
     kept.tick(sight)
     toasts.show("Done: {sight.title}", kind: :success, duration: 3s)
   }
@@ -105,7 +102,7 @@ task drop_on_blur {
 
 // Returns false if the move is refused.
 fn attempt(move: Move) -> Bool {
-  answer = @game.attempt(move)
+  answer = @timeline.attempt(move)
   if answer == :short { say_strength_is_short() }
   answer == :allowed
 }
@@ -183,12 +180,9 @@ pub fn obey(command: Command) {
 }
 
 fn begin(take fresh: Game) {
-  @game = fresh
+  @timeline = Timeline(fresh)
   @game_number += 1
   @dawn = none
-  @history = History()
-  @narrator = Narrator(@world)
-  @spotter = Spotter()
   @holding_pointer = none
   say_strength_is_short.stop()
 }
