@@ -165,9 +165,9 @@ test "nothing is refused in free play, and a hold lasts" {
 }
 
 type Tenths = Int where 0 <= it <= 40
-type Target = blade | tail | tower | sky
+pub type Target = blade | tail | tower | sky
 
-type Deed =
+pub type Deed =
   | slide(WindSpeed)
   | fling(Bool)
   | gust
@@ -176,14 +176,14 @@ type Deed =
   | drag(Across, Up)
   | lift(Bool)
 
-fn Game.move_for(self, deed: Deed) -> Move {
+pub fn move_for(game: Game, deed: Deed) -> Move {
   match deed {
     :slide(speed) => :set_wind(speed)
     :fling(is_forward) => :fling(if is_forward { 1.0 } else { -1.0 })
     :gust => :gust
     :tug => :tug
-    :press(:blade) => :grab(@on_blade())
-    :press(:tail) => :grab(@on_tail())
+    :press(:blade) => :grab(game.on_blade())
+    :press(:tail) => :grab(game.on_tail())
     :press(:tower) => :grab(on_tower)
     :press(:sky) => :grab(on_sky)
     :drag(x, height) => :move_to(xy(F64(x), -F64(height)))
@@ -210,7 +210,7 @@ test "whatever is done, a watch goes as free play would with only the moves that
   var game = Game.night_watch(), plain = Game.free_play()
   var strength = 6.0, points = 0.0, steps = 0, held_steps = 0
   for (deed, tenths) in script {
-    move = game.move_for(deed)
+    move = move_for(game, deed)
     cost = price(plain, move)
     is_allowed = move is not :set_wind(_) and cost <= strength + 1e-6
     expect (game.attempt(move) == :allowed) == is_allowed
