@@ -44,6 +44,32 @@ test "her feet are drawn on her perch, 6.3 m out along a blade that's tipped up 
 
 const screens = [(320, 568), (390, 844), (568, 320), (1280, 400), (1280, 800)]
 
+// The last six are on either side of each width at which the tools are laid out differently.
+const tool_screens = [
+  (320, 568), (844, 390), (1280, 800), (390, 664), (823, 390), (824, 390), (1256, 800),
+  (1257, 800), (1511, 800), (1512, 800),
+]
+
+test "all five tools show, and cover neither each other, the title, the scoreboard nor her" {
+  set_time_limit(120s)
+  tab = open_page()
+  for heading in ["hgroup", ".scoreboard"] {
+    for (width, height) in tool_screens {
+      tab.resize(width, height)
+      (tools, scene) = (tab.bounding_boxes(css(".toolbar button")), tab.bounding_box(css(".scene")))
+      expect tools.size == 5 and tab.name_of(css(".toolbar > :last-child")) == "Go back 5 seconds"
+      for tool in tools {
+        expect tool.x >= 0.0 and tool.x + tool.width <= scene.width
+        expect tool.y >= 0.0 and bottom(tool) <= bottom(scene)
+        expect tools.count(other => other.overlaps(tool)) == 1
+        expect not tab.bounding_boxes(css("{heading}, .wyvern")).any(box => box.overlaps(tool))
+      }
+    }
+
+    tab.press("n")
+  }
+}
+
 fn covers_a_cottage(tab: BrowserTab, box: BoundingBox) -> Bool {
   tab.bounding_boxes(css(".walls, .roof")).any(cottage => cottage.overlaps(box))
 }
@@ -134,8 +160,8 @@ test "with all eight ticked, the keys reach the panel's last line and leave the 
   before = tab.bounding_box(css(".scene"))
   last = css("details:last-of-type summary")
 
-  // That's four tools, the watch, the slider, four buttons and the eight things to try.
-  for _ in 0..18 { tab.press("tab") }
+  // That's five tools, the watch, the slider, four buttons and the eight things to try.
+  for _ in 0..19 { tab.press("tab") }
   expect tab.is_focused(last) and is_in_panel(tab, last)
   tab.press("enter")
   expect tab.is_visible(Sight.gale_nap.tip)

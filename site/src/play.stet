@@ -20,7 +20,9 @@ pub live game = @timeline.now.game
 pub live world = @game.world
 pub live history = @timeline.now.history
 pub live narrator = @timeline.now.narrator
+pub live can_go_back = @timeline.can_go_back()
 pub var game_number = 0
+pub var times_gone_back = 0
 
 // How the watch ended, once it has.
 pub data Dawn { score: Score, is_new_best: Bool }
@@ -85,6 +87,7 @@ fn look_for_dawn() {
 
 task read_her_mind {
   run while @shows_thoughts
+  restart on @times_gone_back
 
   loop {
     @prospects = choice.prospects(@world.wyvern.outlook(@world.surroundings()))
@@ -109,6 +112,12 @@ fn attempt(move: Move) -> Bool {
 
 // The page says so for as long as this runs. That's by the visitor's clock, so it ends in a pause.
 pub action say_strength_is_short() {
+  restart if running
+
+  await sleep(1.5s)
+}
+
+pub action say_no_going_back() {
   restart if running
 
   await sleep(1.5s)
@@ -149,6 +158,7 @@ pub type Command =
   | thoughts
   | pause
   | slow_motion
+  | go_back
   | start_over
   | night_watch
 
@@ -171,6 +181,7 @@ pub fn obey(command: Command) {
     :thoughts => @shows_thoughts = not @shows_thoughts
     :pause => @is_paused = not @is_paused
     :slow_motion => @is_slow = not @is_slow
+    :go_back => go_back()
     :start_over => begin(Game.free_play())
     :night_watch => {
       begin(Game.night_watch())
@@ -179,10 +190,25 @@ pub fn obey(command: Command) {
   }
 }
 
+fn go_back() {
+  pointer_position = @world.hand.position
+  if not @timeline.go_back() {
+    say_no_going_back()
+    return
+  }
+
+  @times_gone_back += 1
+  @holding_pointer = none
+
+  // The pointer hasn't moved, and its cursor goes by what's under it now.
+  _ = attempt(:move_to(pointer_position))
+}
+
 fn begin(take fresh: Game) {
   @timeline = Timeline(fresh)
   @game_number += 1
   @dawn = none
   @holding_pointer = none
   say_strength_is_short.stop()
+  say_no_going_back.stop()
 }

@@ -36,6 +36,12 @@ input { width: 100%; margin: 0.25rem 0 0.5rem; }
 .toolbar button { color: var(--cream); background: #10172f99; border: 0; border-radius: 2rem; }
 .toolbar button:hover { background: #10172fdd; }
 .toolbar button[aria-pressed="true"] { color: var(--night); background: var(--amber); }
+.toolbar button[aria-disabled] { opacity: 0.5; cursor: not-allowed; }
+
+/* Where a fifth in the row would crowd the title or the scoreboard, it goes underneath. */
+@container (width < 29rem) or (56rem < width < 72rem) {
+  .toolbar button:last-child { position: absolute; top: calc(100% + 0.35rem); right: 0; }
+}
 
 @media (hover: none) {
   :is(.buttons, .start-watch) :global(kbd.shortcut) { display: none; }
@@ -57,4 +63,9 @@ input { width: 100%; margin: 0.25rem 0 0.5rem; }
 @container (max-width: 34rem) {
   .toolbar { top: 0.6rem; right: 0.6rem; gap: 0.2rem; }
   .toolbar button { width: 2.25rem; min-width: 0; height: 2.25rem; min-height: 0; padding: 0; }
+}
+
+/* On a phone that's under Pause, between the blades and the moon. */
+@container (width < 29rem) {
+  .toolbar button:last-child { right: 2.45rem; }
 }

@@ -13,6 +13,7 @@ table label_of(command: Command) -> Str {
   :thoughts      => "Read her mind"
   :pause         => "Pause"
   :slow_motion   => "Slow motion"
+  :go_back       => "Go back 5 seconds"
   :start_over    => "Start over"
   :night_watch   => "Night watch"
 }
@@ -25,6 +26,7 @@ table key_of(command: Command) -> Str {
   :thoughts      => "m"
   :pause         => "p"
   :slow_motion   => "s"
+  :go_back       => "r"
   :start_over    => ""
   :night_watch   => "n"
 }
@@ -132,10 +134,12 @@ pub view Toolbar() {
       <Icon name={if play.is_paused { icons.play } else { icons.pause }}/>
     </Tool>
     <Tool command={:start_over}><Icon name={icons.skip_back}/></Tool>
+    <Tool command={:go_back} is_barred={not play.can_go_back}><Icon name={icons.history}/></Tool>
   </div>
 }
 
-view Tool(command: Command, is_on: Bool? = none, children: view()) {
+// One that's barred can still be pressed too, and says why it does nothing.
+view Tool(command: Command, is_on: Bool? = none, is_barred: Bool = false, children: view()) {
   <button
     aria-label={label_of(command)}
     data-tip={label_of(command)}
@@ -143,6 +147,7 @@ view Tool(command: Command, is_on: Bool? = none, children: view()) {
       if key_of(command).is_empty() { none } else { some(key_of(command).upper_ascii()) }
     }
     aria-pressed={is_on}
+    aria-disabled={if is_barred { some(true) } else { none }}
     on.click={play.obey(command)}
   >
     children()

@@ -42,5 +42,6 @@ pub view Notices() {
       <p class="coming">"{speed} m/s is coming"</p>
     }
     if play.say_strength_is_short.running { <p class="refusal">"Not enough strength"</p> }
+    if play.say_no_going_back.running { <p class="refusal">"No going back in a watch"</p> }
   </div>
 }

@@ -49,7 +49,9 @@ pub view Stage() {
 
 view Scene(world: World) {
   <Clouds wind={world.wind}/>
-  <Village lit_count={lit_cottages(world.turbine.rotor)}/>
+
+  // Going back draws the cottages afresh, since their lights would otherwise take a while to fade.
+  <Village key={play.times_gone_back} lit_count={lit_cottages(world.turbine.rotor)}/>
   <Streaks wind={world.wind}/>
   <TurbinePicture turbine={world.turbine}/>
   <Meadow wind={world.wind}/>
