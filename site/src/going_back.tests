@@ -200,3 +200,21 @@ test "in a watch it changes nothing and says why, and it's back in free play" {
   tab.press("r")
   expect picture(tab) == opening
 }
+
+fn ticks(tab: BrowserTab) -> List<Text> { tab.texts(css(".seen summary")) }
+
+test "going back takes away no tick, wherever it goes back to, and nor does a reload after it" {
+  set_time_limit(120s)
+  time = each(4500ms, 7s)
+  tab = open_page()
+  for wind in ["0", "12", "24"] {
+    had = ticks(tab)
+    tab.type("Wind", wind)
+    wait(time)
+    earned = ticks(tab)
+    tab.press("r")
+    expect earned.size > had.size and ticks(tab) == earned
+    tab.reload()
+    expect ticks(tab) == earned
+  }
+}

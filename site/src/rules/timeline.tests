@@ -1,6 +1,7 @@
+import math { tau }
 import ./game { Deed, move_for }
 import ./report { Caption, rpm }
-import ./vector { xy }
+import ./vector { heading, xy }
 import ./world { World }
 
 fn Timeline.world(self) -> read World { @now.game.world }
@@ -114,6 +115,30 @@ test "a move at the very moment that it goes back to is undone, and one a step s
   timeline.go_back_at(back_at)
   timeline.run_to(3.0)
   expect timeline.world().wyvern.is_asleep() == is_undone
+}
+
+// Takes a blade, and leads it six tenths of a turn in 4.8 seconds.
+fn Timeline.wheel(edit self) {
+  turbine = @world().turbine
+  @make(:grab(turbine.blade_point(1, 9.0)))
+  for i in 1..=576 {
+    toward = heading(turbine.rotor.blade_angle(1) + tau * F64(i) / 960.0)
+    @make(:move_to(turbine.hub() + toward * 9.0))
+    @step()
+  }
+}
+
+test "turning that's been undone doesn't count toward a full circle, and the rest does" {
+  var timeline = Timeline(Game.free_play())
+  timeline.wheel()
+  expect timeline.go_back()
+  timeline.wheel()
+  expect not timeline.now.spotter.sees(:full_circle, timeline.world())
+
+  // This keeps the last turning, and undoes five seconds of holding still.
+  timeline.go_back_at(9.8)
+  timeline.wheel()
+  expect timeline.now.spotter.sees(:full_circle, timeline.world())
 }
 
 test "a watch refuses to go back, before dawn and after it" {
