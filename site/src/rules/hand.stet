@@ -156,6 +156,8 @@ pub spec fn Hand.is_as_idle_as(self, other: Hand) -> Bool {
     and identical(@tug, other.tug)
 }
 
+pub spec fn Hand.is_opened(self, was: Hand) -> Bool { identical(self, Hand { ..was, hold: none }) }
+
 pub spec fn Hand.has_begun_nothing_since(self, was: Hand) -> Bool {
   (@fling is none or was.fling is not none) and (@tug is none or was.tug is not none)
 }
