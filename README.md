@@ -52,12 +52,21 @@ ago: her, the turbine, the wind and its slider, the cottages, the caption, the c
 - **The ticks stay,** but time that's been undone doesn't count toward a new one.
 - **A watch refuses it.** There the button is dimmed, and a press only says "No going back in a watch".
 
-Three rules must always hold.
+Three rules must always hold. Their claims are in timeline.stet.
 
 1. **If nothing was held at the moment that you go back to, she and the turbine go on just as they
-   would have if you'd touched nothing since.**
-2. **Going back never takes away a tick.**
-3. **If you never go back, it makes no difference that you could.**
+   would have if you'd touched nothing since.** It's proved that going back restores the moment 600
+   steps ago, or the earliest that it may, exactly as it was before any move at that moment. If
+   something was held, she, the turbine, the wind, the caption, the chart and the progress toward a
+   tick are still restored exactly, and the hand is open, with no new fling or tug.
+2. **Going back never takes away a tick.** That's only tested.
+3. **If you never go back, it makes no difference that you could.** It's proved that what a step or
+   a move does depends only on the present, and not on the past that's kept.
+
+The way from the button or the key to going back, that the pointer then does nothing, and what's
+drawn are only tested. So is that the five tools cover neither each other, the title, the scoreboard
+nor her as she first sleeps, on ten sizes of window. Where a fifth won't fit in their row, Go back
+sits under it.
 
 ## The night watch
 
@@ -94,12 +103,14 @@ both.
   be read, that one starts afresh. If nothing can be kept, the page says so, and they last until a
   reload.
 
-Three rules must always hold. Their claims are in game.stet, watch.stet, best.stet and hand.stet.
+Three rules must always hold. Their claims are in game.stet, watch.stet, best.stet, hand.stet and
+timeline.stet.
 
 1. **In a watch, nothing that the visitor does moves her, the turbine or the wind unless it's paid
    for, and strength stays between 0 and 6.** It's proved that:
    - Until dawn, a move is allowed just when its cost can be paid, and it's then paid in full. The
      slider never is allowed, and nor is anything after dawn. A refused move changes nothing.
+   - Going back is refused just when there's a watch, and then changes nothing.
    - A move that takes no strength leaves the wind alone, lengthens no hold, and gives an empty hand
      no hold, fling or tug. Where an empty hand is makes no difference to its forces.
    - Each step of a hold is paid for, or else the hand opens with no fling or tug. Strength comes
@@ -121,8 +132,9 @@ Three rules must always hold. Their claims are in game.stet, watch.stet, best.st
 ## The rules, and what's proved
 
 The claims are in site/src/rules, and are proved for every input. Only world.stet can change the
-wyvern or the turbine. The page's controls can change the wind and the hand, or start a new world,
-and the proofs hold whatever the wind and the hand are. None is left to a check at run time.
+wyvern or the turbine. The page's controls can change the wind and the hand, start a new world or go
+back to an earlier one, and the proofs hold whatever the wind and the hand are. None is left to a
+check at run time.
 
 1. **Each foot grips at most one perch.** The type `Feet` has no room for more. She rests with both
    feet on her perch, hangs by one, grips only the two ends of a stride, and otherwise grips
@@ -168,18 +180,19 @@ and the proofs hold whatever the wind and the hand are. None is left to a check 
    Her decision in a hang is the one that the next section gives, but when she stops to make it is
    only tested. So is that she has a quarter of a second on both feet before she hangs again, and
    that the page takes 120 steps a second. Slow motion, a pause, a hidden tab and a screen with
-   under ten frames a second all stretch those seconds.
+   under ten frames a second all stretch those seconds, and going back plays them again.
 8. **While she's clambering or hanging, the caption never says that she's asleep, dozing off, waiting
    or clinging on with both feet.** After each step that the narrator is shown, its caption is the
    one for what she's doing, or else the one about her tail. Which of those two it is, their words,
    and that the page shows the narrator every step and draws its caption, are only tested.
 
 Everything else is only tested: the motion of the rotor, blades and tower, her flight, the drawing,
-the layout, the readings, the other captions and the controls. Four tests do random things to her in
+the layout, the readings, the other captions and the controls. Five tests do random things to her in
 free play. One checks that the turbine bears all of her weight that isn't accelerating her, one that
 the things to try agree with what the page shows, and one that each caption comes up just when it
 should. The fourth checks that nothing flies apart, and that she's asleep again within 90 seconds of
-being left in a light breeze.
+being left in a light breeze. The fifth goes back at random too, and compares that with a replay of
+just the moves that weren't undone.
 
 ## What the brief left open
 
@@ -212,10 +225,12 @@ being left in a light breeze.
 - forecast.tests has the plain model of her forecast, with its own copy of the physics. A deliberate
   change to the rotor, her weight or her wings has to be made there too.
 - game.stet wraps the world, and every move of the visitor's goes through it, in free play too.
+- timeline.stet wraps the game, and keeps its last five seconds. Anything new that changes with the
+  world's time belongs in its `Snapshot`, or going back will miss it.
 - site/src/play.stet has the page's state and its frame loop, and site/src/views draws it. kept.stet
   saves the best score and the ticks, whose types are recorded in saved/.
 
 It uses Stet's look, icons, dialog, shortcuts, toasts and tooltips. It leaves out extra/zoomable and
 extra/gestures, since they move a whole picture, and here a drag has to take hold of something in it.
-A watch's three notices aren't toasts. Its aim and the wind's have to last five of the world's
-seconds, and all three belong beside the turbine.
+A watch's four notices aren't toasts. Its aim and the wind's have to last five of the world's
+seconds, and all four belong beside the turbine.
