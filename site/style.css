@@ -46,6 +46,9 @@ aside { position: relative; padding: 0.25rem 1.25rem; overflow-y: auto; }
 aside > section { padding: 0.9rem 0; }
 aside > section + section { border-top: 1px solid var(--rule); }
 
+/* A tool's tooltip may open over Go back, and mustn't catch a pointer that's on its way there. */
+main:has(.toolbar:hover) .tooltip-box { pointer-events: none; }
+
 /* Toasts keep to the panel, so that they never cover the scene. */
 .toasts { --toasts-inset: auto 0.5rem 0.5rem auto; width: calc(var(--panel-width) - 1rem); }
 .toast { color: var(--teal); background: var(--night); border-color: var(--rule); }

@@ -43,6 +43,6 @@ view Page() {
     </aside>
     if play.dawn is some(dawn) { <DawnCard dawn={dawn}/> }
     <toasts.ToastList/>
-    <tooltips.Tooltips/>
+    <tooltips.Tooltips popup_class="tooltip-box"/>
   </main>
 }

@@ -70,6 +70,20 @@ test "all five tools show, and cover neither each other, the title, the scoreboa
   }
 }
 
+test "Pause's tooltip doesn't keep the pointer from Go back, which is under it" {
+  set_time_limit(120s)
+  tab = open_page()
+  tab.resize(320, 568)
+  tab.hover("Pause")
+  wait(500ms)
+  expect tab.bounding_box(css("[role=tooltip]")).overlaps(tab.bounding_box("Go back 5 seconds"))
+
+  // This is in the gap between the two.
+  tab.point_at(css(".stage"), 253.0, 47.0)
+  tab.click("Go back 5 seconds")
+  expect tab.is_focused("Go back 5 seconds")
+}
+
 fn covers_a_cottage(tab: BrowserTab, box: BoundingBox) -> Bool {
   tab.bounding_boxes(css(".walls, .roof")).any(cottage => cottage.overlaps(box))
 }

@@ -40,7 +40,8 @@ input { width: 100%; margin: 0.25rem 0 0.5rem; }
 
 /* Where a fifth in the row would crowd the title or the scoreboard, it goes underneath. */
 @container (width < 29rem) or (56rem < width < 72rem) {
-  .toolbar button:last-child { position: absolute; top: calc(100% + 0.35rem); right: 0; }
+  .toolbar { padding-bottom: 0.35rem; }
+  .toolbar button:last-child { position: absolute; top: 100%; right: 0; }
 }
 
 @media (hover: none) {
