@@ -52,21 +52,9 @@ ago: her, the turbine, the wind and its slider, the cottages, the caption, the c
 - **The ticks stay,** but time that's been undone doesn't count toward a new one.
 - **A watch refuses it.** There the button is dimmed, and a press only says "No going back in a watch".
 
-Three rules must always hold. Their claims are in timeline.stet.
-
-1. **If nothing was held at the moment that you go back to, she and the turbine go on just as they
-   would have if you'd touched nothing since.** It's proved that going back restores the moment 600
-   steps ago, or the earliest that it may, exactly as it was before any move at that moment. If
-   something was held, she, the turbine, the wind, the caption, the chart and the progress toward a
-   tick are still restored exactly, and the hand is open, with no new fling or tug.
-2. **Going back never takes away a tick.** That's only tested.
-3. **If you never go back, it makes no difference that you could.** It's proved that what a step or
-   a move does depends only on the present, and not on the past that's kept.
-
-The way from the button or the key to going back, that the pointer then does nothing, and what's
-drawn are only tested. So is that the five tools cover neither each other, the title, the scoreboard
-nor her as she first sleeps, on ten sizes of window. Where a fifth won't fit in their row, Go back
-sits under it.
+The five tools cover neither each other, the title, the scoreboard nor her as she first sleeps.
+That's only tested, on ten sizes of window. Where a fifth won't fit in their row, Go back sits under
+it.
 
 ## The night watch
 
@@ -103,96 +91,117 @@ both.
   be read, that one starts afresh. If nothing can be kept, the page says so, and they last until a
   reload.
 
-Three rules must always hold. Their claims are in game.stet, watch.stet, best.stet, hand.stet and
-timeline.stet.
-
-1. **In a watch, nothing that the visitor does moves her, the turbine or the wind unless it's paid
-   for, and strength stays between 0 and 6.** It's proved that:
-   - Until dawn, a move is allowed just when its cost can be paid, and it's then paid in full. The
-     slider never is allowed, and nor is anything after dawn. A refused move changes nothing.
-   - Going back is refused just when there's a watch, and then changes nothing.
-   - A move that takes no strength leaves the wind alone, lengthens no hold, and gives an empty hand
-     no hold, fling or tug. Where an empty hand is makes no difference to its forces.
-   - Each step of a hold is paid for, or else the hand opens with no fling or tug. Strength comes
-     back only to an empty hand, and stays between 0 and 6.
-
-   The prices, the length of the prepaid second, the night's timetable, what ends a pause and the way
-   from a pointer or a key to a move are only tested. So is that a watch goes just as free play
-   would, given only the moves that were paid for.
-2. **The score is just the light that the village got in that watch, so it never falls, and never
-   passes 1,200.** It's proved to start at 0, and to gain just the lit cottages at each of the
-   watch's 14,400 steps, and nothing from a move or after dawn. The drawing lights its cottages by
-   the same count. How that follows from the rotor's power, and the ranks, are only tested.
-3. **The best score never falls, and only a finished watch changes it.** It's proved that recording
-   a watch changes the best just when that watch is finished and is the first or beats it, and that
-   taking in another tab's best leaves the higher of the two. That the page records each watch at
-   dawn, and the saving and loading, are only tested. A best that's erased or spoiled in the browser
-   is gone after a reload.
-
 ## The rules, and what's proved
 
-The claims are in site/src/rules, and are proved for every input. Only world.stet can change the
-wyvern or the turbine. The page's controls can change the wind and the hand, start a new world or go
-back to an earlier one, and the proofs hold whatever the wind and the hand are. None is left to a
-check at run time.
+These rules must always hold. What's called proved is proved for every input, whatever the wind and
+your hand do, and none of it is left to a check at run time. The claims are in site/src/rules.
 
-1. **Each foot grips at most one perch.** The type `Feet` has no room for more. She rests with both
-   feet on her perch, hangs by one, grips only the two ends of a stride, and otherwise grips
-   nothing. When each foot moves within a stride is only tested.
+**The proofs cover the simulation, and not the page around it.** So for every rule it's only tested
+that a pointer, a button or a key makes the move that it should, and that the page draws what the
+simulation says: her, the cottages, the caption and the figures. So is that the page runs the world
+at 120 steps a second. Every time here is the world's, which slow motion, a pause, a hidden tab and
+a screen with under ten frames a second all hold back.
+
+### Her and the turbine
+
+1. **Each foot grips at most one perch.**
+   - *Proved:* She rests with both feet on her perch, and hangs by one. In a stride she grips only
+     its two ends, and in the air nothing.
+   - *Only tested:* When each foot moves within a stride.
 2. **She lets go when the force exceeds her grip,** which is 12 kN for each foot that's gripping.
-   She's never left holding more, and no smaller force tears her off. Her only other way off is to
-   give up a hang. Working out the force of her legs is only tested.
+   - *Proved:* She's never left holding more, and no smaller force tears her off. Her only other way
+     off is to give up a hang.
+   - *Only tested:* Working out that force.
 3. **She picks the reachable perch predicted to stay level longest.**
-   - Of equals she takes the nearest, or from the air the one closest to the hub, so she never
-     clambers off for one that's no better than her own.
-   - Every stride and landing that she begins is for that perch. A stride goes from where she is to
-     a neighbor that's nearer, and she only ever lands on the perch that she was making for.
-   - What's in reach is just what's within five strides by the shortest way or, from the air, moving
-     at 13 m/s or less.
-   - A forecast is the length, up to 12 seconds, of the first level spell that begins within three
-     seconds of her arrival, on the rotor as she imagines it. How she imagines it turning, and how a
-     blade's slope is worked out, are only tested: against a plain model that shares no code with
-     them, and against what then really happens.
-   - She can't foresee a gust or a hand. Her forecast goes only by the rotor as it is, the steady
-     wind, where she is, and whether a blade is held. No gust changes the steady wind.
-   - Her decision from standing is to clamber just when the best perch is another and would last 1.2
-     seconds. She begins no stride while she's clinging on. When she stops to decide, that she
-     doesn't while she's asleep, and just when she breaks off circling to land are only tested.
-4. **Her weight acts on the turbine only while she's touching it.** In any step that ends with no
-   foot on it, the turbine moves exactly as it would with no load. She has a foot on it just when
-   she's resting, clambering or hanging, and then nothing but her feet holds her weight up. Each
-   gripping foot puts a load on its own perch, the loads add up to the force on her feet (to within
-   a billionth of a newton), and the turbine's step is given just those loads. How far they turn the
-   rotor and bend the blades and the tower, and that her body stays within a leg's stretch of the
-   perch, are only tested.
+   - *Proved:*
+     - Every stride and landing that she begins is toward that perch, and she lands on no other. Of
+       equals she takes the nearest, or from the air the one closest to the hub.
+     - A perch is in reach if it's within five strides or, from the air, moving at 13 m/s or less.
+     - A perch's forecast is how long it stays level, up to 12 seconds, as she imagines the rotor
+       turning. It has to come level within three seconds of her arrival.
+     - She can't foresee a gust or a hand. She knows only the rotor as it is, the steady wind, where
+       she is, and whether a blade is held.
+     - When she decides on both feet, she clambers if the best perch is another and would last 1.2
+       seconds, and not otherwise. She begins no stride while she's clinging on.
+   - *Only tested:* That her forecasts are any good: how she imagines the rotor turning, and how a
+     blade's slope is worked out. Also when she stops to decide, that she doesn't in her sleep, and
+     when she stops circling to land.
+4. **Her weight acts on the turbine only while she's touching it.**
+   - *Proved:* With no foot on it, the turbine moves exactly as if she weren't there. While she's
+     resting, clambering or hanging, she has a foot on it and doesn't fly. The turbine then takes the
+     whole force on her feet, at the perches that they grip.
+   - *Only tested:* How far that turns the rotor and bends the blades and the tower, and that her
+     body stays within a leg's stretch of the perch.
 5. **She never takes hold from the air of a perch that's moving faster than 13 m/s,** not counting
-   any sway. With her tail free, a landing on one ends in a miss. At 13 m/s or less she takes hold
-   if she's within 2.8 meters, though the jolt may tear her off at once. That her flight gets her
-   there, and what follows a miss, are only tested.
-6. **While her tail is held or tugged, she begins no stride and no landing, and doesn't land.** She
-   finishes the stride that she's in and waits there, unless she's torn off. A tug starts with 0.9
-   seconds to run, and nothing else that the hand does cuts it short. Its whole force is the pull on
-   her tail, unless the hand is hauling on that too. How those two add up, that a tug then lasts
-   that long, that she sets out again once she's free, and the way from a pointer, a button or a key
-   to her tail, are only tested.
-7. **No hang by one foot lasts 4 seconds, whatever is done to her.** That holds of every world that
-   the page can have, both by her own clock and by a count of the world's steps, at 120 a second.
-   Her decision in a hang is the one that the next section gives, but when she stops to make it is
-   only tested. So is that she has a quarter of a second on both feet before she hangs again, and
-   that the page takes 120 steps a second. Slow motion, a pause, a hidden tab and a screen with
-   under ten frames a second all stretch those seconds, and going back plays them again.
+   any sway.
+   - *Proved:* That, and how a landing ends if her tail is free. She misses a faster perch. She takes
+     hold of any other if she's within 2.8 meters, though the jolt may tear her off at once.
+   - *Only tested:* That her flight gets her there, and what follows a miss.
+6. **While her tail is held or tugged, she begins no stride and no landing, and doesn't land.**
+   - *Proved:* That, and that she finishes the stride that she's in and waits there, unless she's
+     torn off. A tug starts with 0.9 seconds to run, and nothing else that your hand does cuts it
+     short.
+   - *Only tested:* That a tug really lasts that long, how hard a tug or a haul pulls her, and that
+     she sets out again once she's free.
+7. **No hang by one foot lasts 4 seconds, whatever is done to her.**
+   - *Proved:* That, of each hang by itself. When she decides in a hang, she does so as "What the
+     brief left open" says.
+   - *Only tested:* When she stops to decide, and that she has a quarter of a second on both feet
+     before she hangs again.
 8. **While she's clambering or hanging, the caption never says that she's asleep, dozing off, waiting
-   or clinging on with both feet.** After each step that the narrator is shown, its caption is the
-   one for what she's doing, or else the one about her tail. Which of those two it is, their words,
-   and that the page shows the narrator every step and draws its caption, are only tested.
+   or clinging on with both feet.**
+   - *Proved:* The caption is then the one for what she's doing, or else the one about her tail.
+   - *Only tested:* Which of those two it is, and their words.
 
-Everything else is only tested: the motion of the rotor, blades and tower, her flight, the drawing,
-the layout, the readings, the other captions and the controls. Five tests do random things to her in
-free play. One checks that the turbine bears all of her weight that isn't accelerating her, one that
-the things to try agree with what the page shows, and one that each caption comes up just when it
-should. The fourth checks that nothing flies apart, and that she's asleep again within 90 seconds of
-being left in a light breeze. The fifth goes back at random too, and compares that with a replay of
-just the moves that weren't undone.
+### In a night watch
+
+1. **Nothing that you do moves her, the turbine or the wind unless it's paid for, and strength stays
+   between 0 and 6.**
+   - *Proved:*
+     - A move is allowed if you can pay for it, and is then paid for in full. The slider and going
+       back are always refused, and so is every move after dawn. A refusal changes nothing.
+     - A move that costs nothing doesn't change the wind or lengthen a hold. If your hand is empty,
+       it starts no hold, fling or tug either, and moving an empty hand pushes nothing.
+     - A hold is paid for as long as it lasts, or else the hand opens with no fling or tug.
+     - Strength stays between 0 and 6, and comes back only to an empty hand.
+   - *Only tested:* The prices, that taking hold pays for one second, the times of the night's winds
+     and what ends a pause. Also that a move that's paid for does just what it does in free play.
+2. **The score is just the light that the village got in that watch, so it never falls, and never
+   passes 1,200.**
+   - *Proved:* It starts at 0, and gains a point a second for each cottage that counts as lit, for
+     120 seconds. Nothing else changes it.
+   - *Only tested:* How the rotor's power decides which cottages count as lit, and the ranks.
+3. **The best score never falls, and only a finished watch changes it.**
+   - *Proved:* Recording a watch changes the best if that watch is finished and is the first or beats
+     it, and not otherwise. Taking in another tab's best keeps the higher of the two.
+   - *Only tested:* That the page records each watch at dawn, and the saving and loading. A best
+     that's erased or spoiled in the browser is gone after a reload.
+
+### When you go back
+
+1. **If nothing was held at the moment that you go back to, she and the turbine go on just as they
+   would have if you'd touched nothing since.**
+   - *Proved:* In free play it goes back five seconds, or as far as it may. She, the turbine, the
+     wind, the caption, the chart and the progress toward a tick are exactly as they were then. So is
+     your hand, except that it has let go of anything that it held, with no new fling or tug.
+   - *Only tested:* That the pointer then does nothing until a new press, and that Pause, Slow motion
+     and Read her mind stay as they're set.
+2. **Going back never takes away a tick.** That's only tested.
+3. **If you never go back, it makes no difference that you could.** It's proved that the five seconds
+   that are kept have no effect on what happens next.
+
+### Everything else
+
+The rest is only tested: the motion of the rotor, blades and tower, her flight, the drawing, the
+layout, the readings, the other captions and the controls. Her forecast is tested against a plain
+model that shares no code with it, and against what then really happens. Five tests do random things
+to her in free play, and check that:
+
+- the turbine bears all of her weight that isn't accelerating her;
+- the things to try agree with what the page shows;
+- each caption comes up when it should;
+- nothing flies apart, and she's asleep again within 90 seconds of being left in a light breeze;
+- going back at random ends just like a replay of the moves that weren't undone.
 
 ## What the brief left open
 
@@ -220,13 +229,16 @@ just the moves that weren't undone.
 ## The code
 
 - site/src/rules has the simulation, with no vars or views. Start at world.stet, which steps it 120
-  times a second. The rules above are there and in wyvern.stet, mind.stet, choice.stet,
-  forecast.stet, perch.stet, feet.stet, hand.stet and report.stet.
+  times a second, and is the only file that can change her or the turbine. The claims on those two
+  are there and in wyvern.stet, mind.stet, choice.stet, forecast.stet, perch.stet, feet.stet,
+  turbine.stet, wind.stet, hand.stet and report.stet.
 - forecast.tests has the plain model of her forecast, with its own copy of the physics. A deliberate
   change to the rotor, her weight or her wings has to be made there too.
-- game.stet wraps the world, and every move of the visitor's goes through it, in free play too.
+- game.stet wraps the world, and every move of the visitor's goes through it, in free play too. A
+  watch's claims are there and in watch.stet, best.stet, hand.stet and timeline.stet.
 - timeline.stet wraps the game, and keeps its last five seconds. Anything new that changes with the
-  world's time belongs in its `Snapshot`, or going back will miss it.
+  world's time belongs in its `Snapshot`, or going back will miss it. The claims on going back
+  are there.
 - site/src/play.stet has the page's state and its frame loop, and site/src/views draws it. kept.stet
   saves the best score and the ticks, whose types are recorded in saved/.
 
