@@ -129,6 +129,58 @@ test "from rest, a rotor never turns against a brisk hand, and is flung when tha
   expect world.hand.fling is some(fling) and fling.spin * rate > 0.0
 }
 
+// A hand's times are in ticks of the visitor's clock, of which there are 120 a second.
+type Ticks = Int where 1 <= it <= 60
+type Gesture = sweep(HandSpeed, Ticks) | creep(HandSpeed, Ticks) | rest(Ticks)
+type Pace = full | slow | paused
+
+// This is in radians a second.
+fn Gesture.rate_and_ticks(self) -> (F64, Ticks) {
+  match self {
+    :sweep(speed, ticks) => (F64(speed) / 10.0, ticks)
+    :creep(speed, ticks) => (F64(speed) / 200.0, ticks)
+    :rest(ticks) => (0.0, ticks)
+  }
+}
+
+// Takes a blade, makes the gestures and lets go. Returns the hand's rate at each tick.
+fn perform(edit world: World, gestures: [Gesture], pace: Pace) -> List<F64> {
+  var angle = world.turbine.rotor.blade_angle(1), rates = List<F64>()
+  grab(edit world, xy(0.0, -22.0) + heading(angle) * 9.0)
+  for gesture in gestures {
+    (rate, ticks) = gesture.rate_and_ticks()
+    for _ in 0..ticks {
+      rates.push(rate)
+      angle += rate / 120.0
+
+      // A pointer that's still sends nothing.
+      if rate != 0.0 {
+        world.hand.move_to(xy(0.0, -22.0) + heading(angle) * 9.0, world.turbine)
+      }
+
+      if pace == :full or (pace == :slow and rates.size % 4 == 0) { world.step() }
+    }
+  }
+
+  world.hand.release(world.turbine, F64(rates.size) / 120.0)
+  rates
+}
+
+test "whatever the hand did before, and at any pace, a fling goes the way that it last moved" (
+  spin: RotorSpeed,
+  gestures: List<Gesture>,
+  pace: Pace,
+) {
+  for count in 0..=min(gestures.size, 6) {
+    var world = spinning_at(F64(spin) / 10.0)
+    rates = perform(edit world, gestures[..count], pace)
+    last_quarter = rates[max(rates.size - 30, 0)..]
+    if world.hand.fling is some(fling) {
+      expect last_quarter.last_where(rate => rate != 0.0) is some(rate) and fling.spin * rate > 0.0
+    }
+  }
+}
+
 test "a flick that's interrupted isn't followed through" {
   var world = World()
   _ = drag_blade(edit world, 1.0, 0.15)
