@@ -128,3 +128,16 @@ test "in slow motion, a second's stillness is no fling either" {
 
   expect readings[0] == readings[1] and readings[0][0] > 20
 }
+
+test "a flick at 33 rpm speeds up a rotor that was doing 23, and no cottage goes dark" {
+  set_time_limit(120s)
+  tab = open_page()
+  tab.type("Wind", "20")
+  wait(9s)
+  expect rpm(tab) == 23
+  var drag = press_blade(tab, 0.9)
+  drag.turn(20.0, 100ms)
+  drag.end()
+  expect not becomes_true(500ms, () => tab.count(css(".cottage.lit")) < 10)
+  expect rpm(tab) > 23
+}

@@ -233,6 +233,20 @@ test "she rides out the jolt of a gentle fling on both feet" {
   expect frames.all(frame => frame.wyvern.feet.loads().size == 2)
 }
 
+test "in a gale with a gust, Fling forward never leaves the rotor slower than it would have been" {
+  var world = World()
+  world.wind.setting = 24
+  _ = film(edit world, 12.0)
+  world.wind.call_gust()
+  _ = film(edit world, 2.0)
+  var left_alone = copy world
+  world.hand.fling_rotor(1.0, world.turbine)
+  unflung = film(edit left_alone, 1.1)
+  for i, frame in film(edit world, 1.1) {
+    expect frame.turbine.rotor.spin >= unflung[i].turbine.rotor.spin
+  }
+}
+
 test "a held rotor doesn't shake itself apart, even with her on a tip" {
   var world = asleep_on_tip()
   _ = drag_blade(edit world, -0.4, 2.0)
