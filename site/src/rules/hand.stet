@@ -121,6 +121,10 @@ pub fn Hand.drop(edit self) { @hold = none }
 
 // `direction` is 1 for clockwise and -1 for the other way. Each fling adds to the spin.
 pub fn Hand.fling_rotor(edit self, direction: F64, turbine: Turbine) {
+  claim if direction.abs() == 1.0 and not turbine.rotor.spin.is_nan() {
+    @fling is some(fling) and fling.spin * direction > 0.0
+  }
+
   spin = direction * min(max(direction * turbine.rotor.spin, 0.0) + 2.0, fastest_spin)
   @fling = Fling { spin, torque: gentle_torque, seconds_left: 1.1 }
 }
@@ -196,6 +200,12 @@ fn Hand.dragged_spin(self, turbine: Turbine) -> F64? {
 }
 
 pub fn Hand.push(self, turbine: Turbine) -> Push {
+  // With no blade held, only a fling turns the rotor, and never against its own direction.
+  claim if not @is_holding_rotor() {
+    (if result.torque > 0.0 { @fling is some(fling) and fling.spin > 0.0 })
+      and (if result.torque < 0.0 { @fling is some(fling) and fling.spin < 0.0 })
+  }
+
   var push = Push {}
   if @dragged_spin(turbine) is some(spin) {
     push.torque = torque_toward(spin, turbine, most_torque)

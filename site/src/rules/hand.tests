@@ -181,6 +181,50 @@ test "whatever the hand did before, and at any pace, a fling goes the way that i
   }
 }
 
+// How much faster the rotor spins in `direction` than `other`'s does, over the next half second.
+fn gains_over(take world: World, take other: World, direction: F64) -> List<F64> {
+  unflung = film(edit other, 0.5)
+  var gains = List<F64>()
+  for i, frame in film(edit world, 0.5) {
+    gains.push(direction * (frame.turbine.rotor.spin - unflung[i].turbine.rotor.spin))
+  }
+
+  gains
+}
+
+test "a flick speeds up a rotor that's slower than the hand, and holds back none" (
+  spin: RotorSpeed,
+  gestures: List<Gesture>,
+  speed: HandSpeed,
+  pace: Pace,
+) {
+  // It ends with at least 11°, in anything from a twentieth of a second to a quarter.
+  direction = if speed < 0 { -1.0 } else { 1.0 }
+  flick = if speed < 0 { min(speed, -10) } else { max(speed, 10) }
+  ticks = max(240 / flick.abs(), 6)
+  for count in 0..=min(gestures.size, 3) {
+    var world = spinning_at(F64(spin) / 10.0)
+    _ = perform(edit world, gestures[..count] + [:sweep(flick, ticks)], pace)
+    var dropped = copy world
+    dropped.hand = Hand()
+    gains = gains_over(world, dropped, direction)
+    expect gains.all(gain => gain >= 0.0)
+
+    // The worst gust in the worst gale can't drive the rotor to 5.6.
+    if direction * world.turbine.rotor.spin < min(F64(flick.abs()) / 10.0 - 0.1, 5.6) {
+      expect gains.all(gain => gain > 0.0)
+    }
+  }
+}
+
+test "a fling by button holds back no rotor, however fast it's going" (spin: RotorSpeed) {
+  direction = each(1.0, -1.0)
+  unflung = spinning_at(F64(spin) / 10.0)
+  var world = copy unflung
+  world.hand.fling_rotor(direction, world.turbine)
+  expect gains_over(world, unflung, direction).all(gain => gain >= 0.0)
+}
+
 test "a flick that's interrupted isn't followed through" {
   var world = World()
   _ = drag_blade(edit world, 1.0, 0.15)
