@@ -19,8 +19,11 @@ have to say whether such a watch can set a best.
 
 ## How to use it
 
-- **Drag or flick a blade, drag the tower, or pull her tail,** with a mouse or a finger. A blade is
-  flung if your hand is still moving as you let go, and only that way. No key holds anything.
+- **Drag or flick a blade, drag the tower, or pull her tail,** with a mouse or a finger. No key
+  holds anything.
+- **Letting go flings a blade if your hand has gone 6° round the hub in the last fifth of a second,**
+  counting only since it last turned back. It's flung that way, at the speed of those last 6°.
+  Otherwise it's only dropped. Your hand is timed by your own clock, even in a pause or slow motion.
 - **Set the wind** with the slider. The buttons fling the rotor (B and F), call a gust (G) and tug
   her tail (T). Quick tugs add up, and add to a pull by hand, to 30 kN in all. A tap on her tail is
   one too, if it's under a quarter of a second by your own clock.

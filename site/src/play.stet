@@ -132,13 +132,16 @@ pub fn press(pointer: Int, point: Vector, time_stamp: F64) {
   @is_paused = false
 }
 
-pub fn move(pointer: Int, point: Vector) {
-  if @holding_pointer is none or @holding_pointer == pointer { _ = attempt(:move_to(point)) }
+fn held_seconds(time_stamp: F64) -> F64 { (time_stamp - @held_since) / 1000.0 }
+
+pub fn move(pointer: Int, point: Vector, time_stamp: F64) {
+  if @is_holding and @holding_pointer != pointer { return }
+  _ = attempt(:move_to(point, held_seconds(time_stamp)))
 }
 
 pub fn release(pointer: Int, time_stamp: F64) {
   if @holding_pointer != pointer { return }
-  _ = attempt(:release((time_stamp - @held_since) / 1000.0))
+  _ = attempt(:release(held_seconds(time_stamp)))
   @holding_pointer = none
 }
 
@@ -201,7 +204,7 @@ fn go_back() {
   @holding_pointer = none
 
   // The pointer hasn't moved, and its cursor goes by what's under it now.
-  _ = attempt(:move_to(pointer_position))
+  _ = attempt(:move_to(pointer_position, 0.0))
 }
 
 fn begin(take fresh: Game) {

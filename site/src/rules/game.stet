@@ -12,7 +12,7 @@ pub type Move =
   | gust
   | tug
   | grab(Vector)
-  | move_to(Vector)
+  | move_to(point: Vector, held_seconds: F64)
   | release(held_seconds: F64)
   | drop
 
@@ -46,7 +46,7 @@ pub fn Game.cost(self, move: Move) -> Cost {
       some(_) => 1
       none => 0
     }
-    :set_wind(_) | :move_to(_) | :release(_) | :drop => 0
+    :set_wind(_) | :move_to(_, _) | :release(_) | :drop => 0
   }
 }
 
@@ -105,7 +105,7 @@ pub fn Game.attempt(edit self, move: Move) -> Answer {
     :gust => @world.wind.call_gust()
     :tug => @world.hand.tug_tail()
     :grab(point) => @world.hand.grab(point, @world.turbine, @world.figure)
-    :move_to(point) => @world.hand.move_to(point, @world.turbine)
+    :move_to(point, held_seconds) => @world.hand.move_to(point, @world.turbine, held_seconds)
     :release(held_seconds) => @world.hand.release(@world.turbine, held_seconds)
     :drop => @world.hand.drop()
   }

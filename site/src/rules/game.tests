@@ -18,11 +18,12 @@ fn Game.on_tail(self) -> Vector { @world.figure.tail.tip() }
 const on_tower = xy(0.0, -6.0)
 const on_sky = xy(15.0, -14.0)
 
-// Leads the hand clockwise round the hub, at two radians a second.
+// Leads the hand clockwise round the hub, at two radians a second. It took hold as the game began.
 fn Game.wheel(edit self, seconds: F64) {
   hub = xy(0.0, -22.0)
   for _ in 0..(20.0 * seconds).round().to_int_clamped() {
-    @make(:move_to(hub + heading((@world.hand.position - hub).angle() + 0.1) * 9.0))
+    point = hub + heading((@world.hand.position - hub).angle() + 0.1) * 9.0
+    @make(:move_to(point, @world.wind.seconds + 0.05))
     @run(0.05)
   }
 }
@@ -186,7 +187,7 @@ pub fn move_for(game: Game, deed: Deed) -> Move {
     :press(:tail) => :grab(game.on_tail())
     :press(:tower) => :grab(on_tower)
     :press(:sky) => :grab(on_sky)
-    :drag(x, height) => :move_to(xy(F64(x), -F64(height)))
+    :drag(x, height) => :move_to(xy(F64(x), -F64(height)), 0.1)
     :lift(is_tap) => :release(if is_tap { 0.1 } else { 1.0 })
   }
 }

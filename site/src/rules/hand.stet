@@ -4,6 +4,7 @@ import ./body { Motion }
 import ./figure { Figure }
 import ./perch { Blade, blade_count }
 import ./rotor { inertia }
+import ./stroke { Stroke }
 import ./tail { Grasp, link_count, link_length }
 import ./turbine { Push, Turbine, blade_length, tower_height }
 import ./vector { Vector, wrapped, xy }
@@ -17,9 +18,6 @@ const most_torque = 8.0 * inertia
 
 // A held blade closes its gap to the hand at this rate, per second.
 const chasing_rate = 5.0
-
-// A hand or a blade that's slower than this, in radians a second, is let go without a fling.
-const slowest_fling = 0.5
 
 // A fling without a drag is gentler, so that she has a chance of riding it out.
 const gentle_torque = 3.0 * inertia
@@ -42,8 +40,7 @@ data Tug { pull: F64, seconds_left: F64 }
 pub type Hand {
   pub readonly hold: Hold? = none,
   pub readonly position: Vector = Vector {},
-  // How fast it has lately been going round the hub, in radians a second.
-  spin: F64 = 0.0,
+  stroke: Stroke = Stroke(),
   fling: Fling? = none,
   tug: Tug? = none,
 }
@@ -86,17 +83,20 @@ pub fn hold_at(point: Vector, turbine: Turbine, figure: Figure) -> Hold? {
 }
 
 pub fn Hand.grab(edit self, point: Vector, turbine: Turbine, figure: Figure) {
+  claim @stroke.sweeps.is_empty()
+
   @position = point
   @hold = hold_at(point, turbine, figure)
-  @spin = 0.0
+  @stroke = Stroke()
   if @is_holding_rotor() { @fling = none }
 }
 
-pub fn Hand.move_to(edit self, point: Vector, turbine: Turbine) {
+// `held_seconds` is by the visitor's clock, since the world's can be slowed or paused.
+pub fn Hand.move_to(edit self, point: Vector, turbine: Turbine, held_seconds: F64) {
   turn = wrapped(bearing(point) - bearing(@position))
   @position = point
   some(:blade(blade, aim)) = @hold else return
-  @spin += chasing_rate * turn
+  @stroke.extend(turn, held_seconds)
 
   // A blade that has been well and truly lapped is let off the lap, so that it stops soon after the
   // hand does.
@@ -105,11 +105,14 @@ pub fn Hand.move_to(edit self, point: Vector, turbine: Turbine) {
   @hold = :blade(blade, aim + turn - lap)
 }
 
-// A blade that's let go by a moving hand is flung, and a tap on her tail is a tug. `held_seconds`
-// is by the visitor's clock, since the world's can be slowed or paused.
+// A blade that's let go by a moving hand is flung, and a tap on her tail is a tug.
 pub fn Hand.release(edit self, turbine: Turbine, held_seconds: F64) {
-  // A blade that has overshot the hand is being pulled back, and that's no fling.
-  if @dragged_spin(turbine) is some(spin) and min(spin.abs(), @spin * spin.sign()) > slowest_fling {
+  // A fling goes the way that the hand last moved, and a hand that's still begins none.
+  claim identical(@fling, old @fling)
+    or (@fling is some(fling) and @stroke.was_going(fling.spin, held_seconds))
+
+  if @is_holding_rotor() and @stroke.flick_at(held_seconds) is some(flick) {
+    spin = flick.clamp(-fastest_spin, fastest_spin)
     @fling = Fling { spin, torque: most_torque, seconds_left: 0.45 }
   }
 
@@ -145,7 +148,6 @@ pub fn Hand.advance(edit self, seconds: F64) {
     @tug is none
   }
 
-  @spin -= chasing_rate * @spin * seconds
   if edit @fling is some(fling) { fling.seconds_left -= seconds }
   if edit @tug is some(tug) { tug.seconds_left -= seconds }
   if @fling is some(fling) and fling.seconds_left <= 0.0 { @fling = none }

@@ -13,6 +13,7 @@ fn drag_blade(edit world: World, angle: F64, seconds: F64) -> List<World> {
     world.hand.move_to(
       world.turbine.hub() + heading(start + angle * F64(i) / 10.0) * 9.0,
       world.turbine,
+      seconds * F64(i) / 10.0,
     )
     frames.append(film(edit world, seconds / 10.0))
   }
@@ -74,13 +75,14 @@ test "a whirled blade that's still held comes to the hand within three seconds, 
   grab(edit world, world.turbine.blade_point(1, 9.0))
   start = world.turbine.rotor.blade_angle(1)
   for step in 1..=each(100, 300, 600) {
-    world.hand.move_to(xy(0.0, -22.0) + heading(start + 0.15 * F64(step)) * 9.0, world.turbine)
+    point = xy(0.0, -22.0) + heading(start + 0.15 * F64(step)) * 9.0
+    world.hand.move_to(point, world.turbine, world.wind.seconds)
     world.step()
   }
 
   _ = film(edit world, 3.0)
   expect world.turbine.blade_point(1, 9.0).distance_to(world.hand.position) < 1.0
-  world.hand.release(world.turbine, 4.0)
+  world.hand.release(world.turbine, world.wind.seconds)
   expect world.hand.fling is none
 }
 
@@ -98,6 +100,7 @@ fn circle_hub(edit world: World, rate: F64, tenths: DragTenths) -> List<World> {
     world.hand.move_to(
       xy(0.0, -22.0) + heading(start + rate * F64(step) / 120.0) * 9.0,
       world.turbine,
+      F64(step) / 120.0,
     )
     frames.append(film(edit world, 1.0 / 120.0))
   }
@@ -154,8 +157,9 @@ fn perform(edit world: World, gestures: [Gesture], pace: Pace) -> List<F64> {
       angle += rate / 120.0
 
       // A pointer that's still sends nothing.
+      point = xy(0.0, -22.0) + heading(angle) * 9.0
       if rate != 0.0 {
-        world.hand.move_to(xy(0.0, -22.0) + heading(angle) * 9.0, world.turbine)
+        world.hand.move_to(point, world.turbine, F64(rates.size) / 120.0)
       }
 
       if pace == :full or (pace == :slow and rates.size % 4 == 0) { world.step() }
@@ -237,7 +241,7 @@ test "taking her tail wakes her, and pulling it hard tears her off" {
   grab(edit world, world.figure.tail.tip())
   expect not is_torn_off(film(edit world, 1.0)) and not world.wyvern.is_asleep()
 
-  world.hand.move_to(xy(-22.0, -26.0), world.turbine)
+  world.hand.move_to(xy(-22.0, -26.0), world.turbine, 1.0)
   expect is_torn_off(film(edit world, 1.0))
 
   // She can't land until it's let go, and it stays in the hand.
@@ -262,7 +266,7 @@ test "one tug reverses the rotor, and three at once tear her off" {
 test "a tower that's pulled over and let go swings back past upright" {
   var world = World()
   grab(edit world, xy(0.0, -6.0))
-  world.hand.move_to(xy(4.0, -6.0), world.turbine)
+  world.hand.move_to(xy(4.0, -6.0), world.turbine, 0.0)
   _ = film(edit world, 3.0)
   expect world.turbine.tower.offset > 1.5
   world.hand.release(world.turbine, 3.0)
@@ -335,7 +339,7 @@ test "a tug adds 10 kN to a hand that's hauling on her tail, up to 30 kN in all"
 
   // Her trunk has 3.2 m of slack, and this is the way that a tug pulls.
   way = xy(-0.6, 0.8)
-  world.hand.move_to(world.figure.position + way * (3.2 + meters), world.turbine)
+  world.hand.move_to(world.figure.position + way * (3.2 + meters), world.turbine, 0.0)
   world.hand.tug_tail()
   expect world.surroundings().tail_pull is some(pull) and pull.distance_to(way * newtons) < 0.001
 }

@@ -19,7 +19,7 @@ fn Visit.wheel(edit self, angle: F64, seconds: F64) {
   @world.hand.grab(turbine.blade_point(1, 9.0), turbine, @world.figure)
   for i in 1..=100 {
     toward = heading(turbine.rotor.blade_angle(1) + angle * F64(i) / 100.0)
-    @world.hand.move_to(turbine.hub() + toward * 9.0, @world.turbine)
+    @world.hand.move_to(turbine.hub() + toward * 9.0, @world.turbine, seconds * F64(i) / 100.0)
     @watch(seconds / 100.0)
   }
 }
@@ -64,7 +64,7 @@ test "the tower can be dragged far enough either way, but a small pull isn't eno
   pull = each(-10.0, 2.0, 10.0)
   var visit = Visit {}
   visit.world.hand.grab(xy(0.0, -6.0), visit.world.turbine, visit.world.figure)
-  visit.world.hand.move_to(xy(pull, -6.0), visit.world.turbine)
+  visit.world.hand.move_to(xy(pull, -6.0), visit.world.turbine, 0.0)
   visit.watch(3.0)
   expect visit.seen.has(:tower_bent) == (pull != 2.0)
 }

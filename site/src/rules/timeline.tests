@@ -100,7 +100,7 @@ test "her tail is let go with no tug, and she's asleep again by 6.1 seconds" {
 test "a blade that was in the middle of a flick is let go with no fling" {
   var timeline = Timeline(Game.free_play())
   timeline.make(:grab(timeline.world().turbine.blade_point(1, 9.0)))
-  timeline.make(:move_to(xy(10.0, -22.0)))
+  timeline.make(:move_to(xy(10.0, -22.0), 0.0))
   timeline.run_to(0.05)
   timeline.make(:release(0.05))
   expect timeline.world().hand.push(timeline.world().turbine).torque != 0.0
@@ -123,7 +123,7 @@ fn Timeline.wheel(edit self) {
   @make(:grab(turbine.blade_point(1, 9.0)))
   for i in 1..=576 {
     toward = heading(turbine.rotor.blade_angle(1) + tau * F64(i) / 960.0)
-    @make(:move_to(turbine.hub() + toward * 9.0))
+    @make(:move_to(turbine.hub() + toward * 9.0, F64(i) / 120.0))
     @step()
   }
 }

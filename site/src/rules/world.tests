@@ -131,7 +131,7 @@ fn World.suffer(edit self, mischief: Mischief) {
     :grab_perch(perch) => @hand.grab(@turbine.position_of(perch), @turbine, @figure)
     :grab_tail => @hand.grab(@figure.tail.tip(), @turbine, @figure)
     :grab_tower => @hand.grab(xy(0.0, -5.0), @turbine, @figure)
-    :drag(x, height) => @hand.move_to(xy(F64(x), -F64(height)), @turbine)
+    :drag(x, height) => @hand.move_to(xy(F64(x), -F64(height)), @turbine, 0.1)
     :release => @hand.release(@turbine, 1.0)
     :end_a_tap => @hand.release(@turbine, 0.1)
   }

@@ -39,7 +39,7 @@ pub view Stage() {
     on.pointerdown={
       if event.button == 0 { play.press(event.id, point_of(event), event.time_stamp) }
     }
-    on.pointermove={play.move(event.id, point_of(event))}
+    on.pointermove={play.move(event.id, point_of(event), event.time_stamp)}
     on.pointerup={play.release(event.id, event.time_stamp)}
     on.pointercancel={play.cancel(event.id)}
   >
