@@ -24,6 +24,8 @@ have to say whether such a watch can set a best.
 - **Letting go flings a blade if your hand has gone 6° round the hub in the last fifth of a second,**
   counting only since it last turned back. It's flung that way, at the speed of those last 6°.
   Otherwise it's only dropped. Your hand is timed by your own clock, even in a pause or slow motion.
+- **A fling never brakes the rotor,** though holding a blade does. It leaves alone a rotor that's
+  already faster. It aims for 43 rpm at most, or 57 if you flick a rotor that a gust has taken past 43.
 - **Set the wind** with the slider. The buttons fling the rotor (B and F), call a gust (G) and tug
   her tail (T). Quick tugs add up, and add to a pull by hand, to 30 kN in all. A tap on her tail is
   one too, if it's under a quarter of a second by your own clock.

@@ -16,6 +16,9 @@ const reach = 2.2
 const fastest_spin = 4.5
 const most_torque = 8.0 * inertia
 
+// A gusty gale can race the rotor past that, though never to this, so a flick still adds to it.
+const fastest_racing_flick = 6.0
+
 // A held blade closes its gap to the hand at this rate, per second.
 const chasing_rate = 5.0
 
@@ -112,8 +115,9 @@ pub fn Hand.release(edit self, turbine: Turbine, held_seconds: F64) {
     or (@fling is some(fling) and @stroke.was_going(fling.spin, held_seconds))
 
   if @is_holding_rotor() and @stroke.flick_at(held_seconds) is some(flick) {
-    spin = flick.clamp(-fastest_spin, fastest_spin)
-    @fling = Fling { spin, torque: most_torque, seconds_left: 0.45 }
+    is_racing = turbine.rotor.spin * flick.sign() >= fastest_spin
+    limit = if is_racing { fastest_racing_flick } else { fastest_spin }
+    @fling = Fling { spin: flick.clamp(-limit, limit), torque: most_torque, seconds_left: 0.45 }
   }
 
   if @hold is some(:tail(_, _)) and held_seconds < tap_seconds { @tug_tail() }
@@ -215,7 +219,9 @@ pub fn Hand.push(self, turbine: Turbine) -> Push {
     // A hand on a blade steadies the tower too.
     push.sideways = -3000.0 * turbine.tower.speed
   } else if @fling is some(fling) {
-    push.torque = torque_toward(fling.spin, turbine, fling.torque)
+    // A rotor that's already faster than the fling is left alone.
+    torque = torque_toward(fling.spin, turbine, fling.torque)
+    if torque * fling.spin > 0.0 { push.torque = torque }
   }
 
   if @hold is some(:tower(x_offset)) {
