@@ -65,3 +65,64 @@ test "the discs keep clear of a foot that's gripping, and both feet are drawn in
     expect first_point(tab, copied, "transform") == first_point(tab, foot, "transform")
   }
 }
+
+// The discs are found by their perches, and the ring is on one of those.
+fn ringed_disc(tab: BrowserTab) -> Text {
+  place = tab.attribute(css(".goal"), "transform") else panic("no perch is ringed")
+  ".forecast[transform^='{place} ']"
+}
+
+fn ringed_figure(tab: BrowserTab) -> Text { tab.texts(css("{ringed_disc(tab)} text")).join(",") }
+fn is_ringed_lit(tab: BrowserTab) -> Bool { tab.count(css("{ringed_disc(tab)}.best")) == 1 }
+
+fn best_unlit_figure(tab: BrowserTab) -> F64? {
+  tab.texts(css(".forecast:not(.best) text")).filter_map(text => text.to_float()).max()
+}
+
+test "all through a landing, the discs are those that she picked from, however you come to see it" {
+  set_time_limit(120s)
+  way = each("from the start", "midway", "by going back")
+  tab = open_page()
+  if way != "midway" { tab.press("m") }
+  wait(18s)
+  tab.press("f")
+
+  // She picks at 28.24 seconds, and lands at 30.25.
+  wait(10250ms)
+  if way != "from the start" { wait(1250ms) }
+  if way == "midway" { tab.press("m") }
+  if way == "by going back" {
+    wait(5s)
+    tab.press("r")
+  }
+
+  for _ in 0..if way == "from the start" { 40 } else { 15 } {
+    expect ringed_figure(tab) == "12+" and is_ringed_lit(tab)
+    expect tab.count(css(".forecast.best")) == 1 and best_unlit_figure(tab) == 6.4
+    wait(50ms)
+  }
+
+  // The first frame with no ring already has her forecasts from the perch.
+  expect tab.count(css(".goal")) == 0 and tab.has_text(css(".grip"), "Gripping")
+  expect tab.count(css(".forecast")) == 11 and best_unlit_figure(tab) == 6.8
+}
+
+test "as she clambers, the ringed perch is lit, and its figure changes only at each stride" {
+  set_time_limit(120s)
+  tab = open_page()
+  tab.press("m")
+  wait(1s)
+  tab.press("f")
+  wait(950ms)
+
+  // She picks at 1.93, 2.53 and 3.13 seconds, and is torn off at 3.55.
+  for (figure, frames) in [("5.2", 12), ("4.9", 12), ("12+", 8)] {
+    for _ in 0..frames {
+      expect ringed_figure(tab) == figure and is_ringed_lit(tab)
+      wait(50ms)
+    }
+  }
+
+  wait(50ms)
+  expect tab.count(css(".goal")) == 0
+}
