@@ -90,7 +90,7 @@ task read_her_mind {
   restart on @times_gone_back
 
   loop {
-    @prospects = choice.prospects(@world.wyvern.outlook(@world.surroundings()))
+    @prospects = choice.prospects(@world.shown_outlook())
     await sleep(200ms)
   }
 }

@@ -60,6 +60,22 @@ pub fn World.surroundings(self) -> Surroundings {
   }
 }
 
+// What the forecasts that are shown for her go by.
+pub fn World.shown_outlook(self) -> Outlook {
+  // The perch that she's making for is among them, and none beats it.
+  claim if @wyvern.activity.goal() is some(goal) {
+    choice.prospects(result).any(prospect => prospect.perch == goal)
+      and (every prospect in choice.prospects(result) {
+        prospect.level_tenths <= result.level_tenths(goal)
+      })
+  }
+
+  // If she's making for none, they're her forecasts as things stand.
+  claim if @wyvern.activity.goal() is none { identical(result, @wyvern.outlook(@surroundings())) }
+
+  @wyvern.outlook(@surroundings())
+}
+
 // She can't foresee a gust or a hand. Her outlook is the same whatever gust is blowing or on its
 // way, and whatever the hand is doing, apart from whether it has hold of a blade.
 pub proof fn gusts_and_hands_are_unforeseen(world: World, other: World) {

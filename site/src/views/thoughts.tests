@@ -1,3 +1,4 @@
+import random
 import test_tabs { BoundingBox, BrowserTab, becomes_true, css, wait }
 import ../helpers { blade_tip, first_point, hub, open_page, point_at, trunk }
 import ../rules/vector { xy }
@@ -125,4 +126,30 @@ test "as she clambers, the ringed perch is lit, and its figure changes only at e
 
   wait(50ms)
   expect tab.count(css(".goal")) == 0
+}
+
+// Each run takes a while, so the cases are drawn from a few seeds.
+test "whatever is pressed, a ringed perch is lit as the best in every frame" {
+  set_time_limit(120s)
+  var rng = random.new(u64(each(0..4))), is_shown = true, frames_checked = 0
+  keys = ["f", "b", "g", "t", "r", "m", "m", "p", "s"]
+  tab = open_page()
+  for key in ["m", "f"] { tab.press(key) }
+  for _ in 0..800 {
+    if rng.below(200) == 0 { tab.type("Wind", "{rng.below(15)}") }
+    if rng.below(30) == 0 {
+      key = keys[rng.below(keys.size)]
+      tab.press(key)
+      if key == "m" { is_shown = not is_shown }
+    } else {
+      wait(50ms)
+    }
+
+    if is_shown and tab.count(css(".goal")) == 1 {
+      expect is_ringed_lit(tab)
+      frames_checked += 1
+    }
+  }
+
+  expect frames_checked > 0
 }
