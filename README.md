@@ -29,8 +29,11 @@ have to say whether such a watch can set a best.
 - **Set the wind** with the slider. The buttons fling the rotor (B and F), call a gust (G) and tug
   her tail (T). Quick tugs add up, and add to a pull by hand, to 30 kN in all. A tap on her tail is
   one too, if it's under a quarter of a second by your own clock.
-- **Read her mind** (M) to see her forecast for each perch in reach. There's also slow motion (S)
-  and a pause (P), which ends when you grab something, or press for a fling, a tug or a gust.
+- **Read her mind** (M) to see her forecast for each perch in reach. While a perch is ringed, the
+  discs are those that she picked it from, with the figures that they had then. They change when she
+  picks again, as she does at each stride.
+- **There's also slow motion** (S) **and a pause** (P), which ends when you grab something, or press
+  for a fling, a tug or a gust.
 - **The caption** follows her thinking, and her tail's comes first while it's held. Each stays for at
   least 0.7 of the world's seconds, or 2.2 after a fall or a miss. A fall, a miss, or the start of a
   clamber or a hang cuts that short. That she's waiting or dozing off is only said once it has been

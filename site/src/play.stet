@@ -87,7 +87,7 @@ fn look_for_dawn() {
 
 task read_her_mind {
   run while @shows_thoughts
-  restart on @times_gone_back
+  restart on @times_gone_back, @world.picked_from
 
   loop {
     @prospects = choice.prospects(@world.shown_outlook())

@@ -100,6 +100,7 @@ pub fn Timeline.go_back(edit self) -> Bool {
     (world, was) = (@now.game.world, target.game.world)
     world.hand.is_opened(was.hand)
       and identical((world.wyvern, world.figure), (was.wyvern, was.figure))
+      and identical(world.picked_from, was.picked_from)
       and identical((world.turbine, world.wind), (was.turbine, was.wind))
       and identical(@now, Snapshot { ..target, game: @now.game })
   }

@@ -38,6 +38,7 @@ fn free_play_with(move: Move, seconds: F64) -> Timeline {
 fn expect_alike(a: Snapshot, b: Snapshot) {
   (ours, theirs) = (a.game.world, b.game.world)
   expect ours.wyvern == theirs.wyvern and ours.figure == theirs.figure
+  expect ours.picked_from == theirs.picked_from
   expect ours.turbine == theirs.turbine and ours.wind == theirs.wind and ours.hand == theirs.hand
   expect a.game.watch == b.game.watch and a.history == b.history
   expect a.narrator == b.narrator and a.spotter == b.spotter

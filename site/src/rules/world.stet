@@ -20,10 +20,16 @@ pub type World {
   pub readonly turbine: Turbine,
   pub readonly wyvern: Wyvern,
   pub readonly figure: Figure,
+  // What she knew when she picked the perch that she's making for. It's only there to be shown.
+  pub readonly picked_from: Outlook? = none,
   // How many steps in a row have left her hanging. This doesn't go by her own clock.
   steps_hung: ProofOnly<Int> = proof_only(0),
 }
   claim @wyvern.are_feet_in_place()
+  claim match @picked_from {
+    some(outlook) => @wyvern.activity.goal() is some(goal) and choice.pick(outlook)?.perch == goal
+    none => @wyvern.activity.goal() is none
+  }
   // No hang lasts 4 seconds, by either count.
   claim @wyvern.activity is not :hanging(_) or @wyvern.seconds < 4.0
   claim 0 <= @steps_hung < 4 * 120
@@ -73,7 +79,7 @@ pub fn World.shown_outlook(self) -> Outlook {
   // If she's making for none, they're her forecasts as things stand.
   claim if @wyvern.activity.goal() is none { identical(result, @wyvern.outlook(@surroundings())) }
 
-  @wyvern.outlook(@surroundings())
+  @picked_from else @wyvern.outlook(@surroundings())
 }
 
 // She can't foresee a gust or a hand. Her outlook is the same whatever gust is blowing or on its
@@ -120,8 +126,11 @@ pub fn World.step(edit self) {
       standing_on: was.base(),
     }
 
-    choice.pick(outlook)?.perch == goal
+    choice.pick(outlook)?.perch == goal and identical(@picked_from, some(outlook))
   }
+
+  // What she picked it from is kept until she picks again or stops making for it.
+  claim if @wyvern.activity == was { identical(@picked_from, old @picked_from) }
 
   // She never takes hold from the air of a perch that's moving faster than 13 m/s.
   claim if not old @wyvern.feet.is_touching() and @wyvern.activity.base() is some(perch) {
@@ -143,7 +152,10 @@ pub fn World.step(edit self) {
 
   @wind.advance(step_seconds)
   @hand.advance(step_seconds)
-  @wyvern.advance(@surroundings(), step_seconds)
+  around = @surroundings()
+  (activity, outlook) = (@wyvern.activity, @wyvern.outlook(around))
+  @wyvern.advance(around, step_seconds)
+  if @wyvern.activity != activity { @picked_from = @wyvern.activity.goal().map(_ => outlook) }
 
   // The proof is found without this, but only after a long search.
   proof if @wyvern.activity is :hanging(_) and was is :hanging(_) {

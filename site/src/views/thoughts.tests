@@ -153,3 +153,19 @@ test "whatever is pressed, a ringed perch is lit as the best in every frame" {
 
   expect frames_checked > 0
 }
+
+test "she and the turbine move just the same whether or not her mind is read" {
+  set_time_limit(120s)
+  var places = List<(Vector, Vector)>()
+  for is_shown in [false, true] {
+    tab = open_page()
+    if is_shown { tab.press("m") }
+    wait(1s)
+    tab.press("f")
+    wait(15s)
+    places.push((trunk(tab), blade_tip(tab)))
+    tab.close()
+  }
+
+  expect places[0] == places[1]
+}
