@@ -1,6 +1,7 @@
 // Small windows and large text. A test can't set the size of the text, but the page is laid out in
 // rem, so larger text is the same as a window that's smaller in proportion.
-import test_tabs { BoundingBox, BrowserTab, css }
+import random
+import test_tabs { BoundingBox, BrowserTab, css, wait }
 import ./helpers { open_page, start_watch }
 
 with test_tabs
@@ -43,4 +44,23 @@ test "with large text or a narrow window, the scoreboard, the tools and the butt
   expect_all_to_fit(tab, width * 16 / text, height * 16 / text)
   her = tab.bounding_box(css(".wyvern"))
   expect not tab.bounding_boxes(css(".toolbar button")).any(tool => tool.overlaps(her))
+}
+
+// Each run needs a real browser, so the windows are drawn from one seed. They're closer together
+// where there's less room.
+test "in any window from 240 by 208 up, everything fits" {
+  set_time_limit(300s)
+  stage = each("free play", "a watch", "dawn")
+  tab = if stage == "free play" { open_page() } else { start_watch() }
+  if stage != "free play" {
+    for key in ["f", "f", "f"] { tab.press(key) }
+  }
+
+  if stage == "dawn" { wait(121s) }
+  expect tab.count(css("dialog")) == if stage == "dawn" { 1 } else { 0 }
+  var rng = random.new(1), width = 240
+  while width < 1600 {
+    for height in [208, 208 + rng.below(700)] { expect_all_to_fit(tab, width, height) }
+    width += 1 + rng.below(width / 12)
+  }
 }
