@@ -44,6 +44,11 @@ have to say whether such a watch can set a best.
   Whatever is ticked, the whole scene stays in view, with the scoreboard in a watch. That's only
   tested, on twelve sizes of window. The panel goes under the scene on an upright phone, or in any
   window under 448 pixels wide, as a zoomed one may be.
+- **The smallest window is 240 by 208 pixels, and the largest text is 32.** Text that's larger than
+  the usual 16 needs a window that's larger in proportion: 360 by 312 at 24, or 480 by 416 at 32.
+  Within that, every figure on the scoreboard can be read, the tools cover neither each other, the
+  title nor the scoreboard, and nothing runs off the side or scrolls sideways. That's only tested, on
+  about a hundred windows. A test can't enlarge the text, so 20, 24 and 32 were tried by hand.
 
 ## Going back
 
@@ -60,9 +65,9 @@ ago: her, the turbine, the wind and its slider, the cottages, the caption, the c
 - **The ticks stay,** but time that's been undone doesn't count toward a new one.
 - **A watch refuses it.** There the button is dimmed, and a press only says "No going back in a watch".
 
-The five tools cover neither each other, the title, the scoreboard nor her as she first sleeps.
-That's only tested, on ten sizes of window. Where a fifth won't fit in their row, Go back sits under
-it.
+Where a fifth tool won't fit in their row, Go back sits under it, and so does Start over where a
+fourth won't. They keep clear of her as she first sleeps, except in a very low window. That's only
+tested, on fourteen sizes of window.
 
 ## The night watch
 

@@ -11,7 +11,7 @@
   --ember: #ff7a5c;
   --teal: #5fd6cc;
   --rule: #273158;
-  --panel-width: min(22.5rem, 100vw - 20rem);
+  --panel-width: clamp(12rem, 100vw - 20rem, 22.5rem);
 }
 
 /* A swipe past the panel's end doesn't bounce the page. On the panel, this would stop a zoomed page from panning. */
@@ -28,10 +28,13 @@ main {
 
 .stage { container-type: size; position: relative; overflow: hidden; user-select: none; -webkit-user-select: none; }
 
+/* However narrow the stage is, the title or the scoreboard has this much of it, and the tools get the rest. */
+.stage { --heading-room: 9.2rem; }
+
 /* One of the world's meters, as camera.stet frames it. */
 .stage > * { --meter: min(100cqw / 40, 100cqh / 45); }
 
-hgroup { position: absolute; top: 1.25rem; left: 1.5rem; max-width: calc(100% - 11.5rem); pointer-events: none; }
+hgroup { --left: 1.5rem; position: absolute; top: 1.25rem; left: var(--left); max-width: max(100% - var(--left) - 10.5rem, var(--heading-room) - var(--left)); pointer-events: none; }
 hgroup p { margin: 0.3rem 0 0; font: italic 1.1rem var(--font-heading); color: #c9d2f2; }
 h1 { margin: 0; font: 600 clamp(1.3rem, 2.6vw, 2.6rem) / 1.05 var(--font-heading); color: var(--cream); }
 h2 { margin: 0; font: 600 1.15rem / 1.3 var(--font-heading); color: var(--cream); }
@@ -42,7 +45,7 @@ h2 { margin: 0; font: 600 1.15rem / 1.3 var(--font-heading); color: var(--cream)
 .stage footer .caption { font: italic min(clamp(1rem, 1.9vw, 1.5rem), 1.9 * var(--meter)) / 1.2 var(--font-heading); color: var(--cream); }
 
 /* Only the panel scrolls. It's positioned so that its .sr-only text scrolls too, and can't lengthen the page. */
-aside { position: relative; padding: 0.25rem 1.25rem; overflow-y: auto; }
+aside { container-type: inline-size; position: relative; padding: 0.25rem 1.25rem; overflow-y: auto; }
 aside > section { padding: 0.9rem 0; }
 aside > section + section { border-top: 1px solid var(--rule); }
 
@@ -64,9 +67,15 @@ main:has(.toolbar:hover) .tooltip-box { pointer-events: none; }
 @media (max-width: 50rem) and (orientation: portrait), (width < 28rem) {
   :root { --panel-width: 100vw; --stage-height: min(62dvh, 125vw); }
   main { grid-template: var(--stage-height) minmax(0, 1fr) / minmax(0, 1fr); }
-  hgroup { top: 0.75rem; left: 1rem; }
+  hgroup { --left: 1rem; top: 0.75rem; }
   hgroup p { font-size: 0.95rem; }
   aside { padding-inline: 1rem; }
+}
+
+/* In a small scene the title keeps to its corner, since its second line would be over her. */
+@container (width < 20rem) and (height < 20rem) {
+  hgroup { --left: 0.6rem; top: 0.4rem; }
+  hgroup p { display: none; }
 }
 
 /* Where the buttons reach the bottom of the screen, toasts go above them. */

@@ -23,6 +23,11 @@ fn expect_all_to_fit(tab: BrowserTab, width: Int, height: Int) {
     expect box.x >= 0.0 and box.x + box.width <= F64(width)
   }
 
+  if tab.count(css("dialog")) > 0 {
+    card = tab.bounding_box(css("dialog"))
+    expect card.y >= 0.0 and card.y + card.height <= F64(height)
+  }
+
   (tools, scene) = (tab.bounding_boxes(css(".toolbar button")), tab.bounding_box(css(".scene")))
   headings = tab.bounding_boxes(css(".scoreboard, hgroup:not(.sr-only)"))
   expect tools.size == 5 and headings.size == 1 and is_inside(headings[0], scene)

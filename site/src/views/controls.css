@@ -57,6 +57,19 @@ input { width: 100%; margin: 0.25rem 0 0.5rem; }
   .start-watch :global(kbd.shortcut) { display: none; }
 }
 
+/* In a thin panel the keys' caps go, and then a label may take two lines. */
+@container (width < 10rem) {
+  .buttons :global(kbd.shortcut) { display: none; }
+}
+
+@media (orientation: portrait) {
+  @container (width < 18rem) {
+    .buttons { grid-template-columns: auto auto; }
+    .buttons button { line-height: 1.1; text-align: start; white-space: normal; }
+    :is(.buttons, .start-watch) :global(kbd.shortcut) { display: none; }
+  }
+}
+
 @container (max-width: 56rem) {
   .toolbar span { display: none; }
 }
@@ -69,4 +82,11 @@ input { width: 100%; margin: 0.25rem 0 0.5rem; }
 /* On a phone that's under Pause, between the blades and the moon. */
 @container (width < 29rem) {
   .toolbar button:last-child { right: 2.45rem; }
+}
+
+/* Where even four won't fit beside the title or the scoreboard, there are three, with two under them. */
+@container (width < 20rem) {
+  .toolbar { --tool: min(2.25rem, (100cqw - var(--heading-room) - 1rem) / 3); right: 0.4rem; flex-wrap: wrap; justify-content: end; width: calc(3 * var(--tool) + 0.5rem); }
+  .toolbar button { width: var(--tool); height: var(--tool); }
+  .toolbar button:last-child { position: static; }
 }

@@ -1,7 +1,8 @@
 .scoreboard, .notices { position: absolute; pointer-events: none; }
 
-.scoreboard { top: 1.25rem; left: 1.25rem; width: 16rem; padding: 0.5rem 0.75rem 0.7rem; background: #10172f99; border-radius: 0.75rem; }
-dl { display: flex; justify-content: space-between; margin: 0; }
+/* In a very low scene the notices can stack up this far, and mustn't hide a figure. */
+.scoreboard { z-index: 1; top: 1.25rem; left: 1.25rem; width: 16rem; padding: 0.5rem 0.75rem 0.7rem; background: #10172f99; border-radius: 0.75rem; }
+dl { display: flex; flex-wrap: wrap; justify-content: space-between; margin: 0; }
 dt { font-size: 0.8rem; color: var(--mist); white-space: nowrap; }
 dd { margin: 0; font-size: 1.6rem; line-height: 1.15; font-variant-numeric: tabular-nums; }
 .score { min-width: 2.6em; text-align: center; }
@@ -21,7 +22,7 @@ dd { margin: 0; font-size: 1.6rem; line-height: 1.15; font-variant-numeric: tabu
 .refusal { background: var(--ember); }
 
 @container (max-width: 34rem) {
-  .scoreboard { top: 0.4rem; left: 0.4rem; width: min(12rem, 100% - 11rem); padding: 0.2rem 0.35rem 0.35rem; }
+  .scoreboard { top: 0.4rem; left: 0.4rem; width: clamp(var(--heading-room) - 0.4rem, 100% - 11rem, 12rem); padding: 0.2rem 0.35rem 0.35rem; }
   dt { font-size: 0.65rem; }
   dd { font-size: 1.05rem; }
   .pips { margin-top: 0.15rem; }

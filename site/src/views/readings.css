@@ -1,4 +1,4 @@
-dl { display: grid; grid-template-columns: repeat(3, 1fr); margin: 0 0 0.6rem; }
+dl { display: grid; grid-template-columns: repeat(auto-fit, minmax(4.25rem, 1fr)); margin: 0 0 0.6rem; }
 dt { font-size: 0.8rem; color: var(--mist); }
 dd { margin: 0; font-size: 1.6rem; line-height: 1.15; font-variant-numeric: tabular-nums; }
 small { font-size: 0.8rem; color: var(--mist); }
