@@ -39,6 +39,16 @@ test "hauled off, she lands and stalls the rotor, but the hauling isn't her reve
   expect visit.seen.has(:stalled)
 }
 
+test "flung off at 1 second in the usual breeze, she stalls the rotor at 17.29" {
+  var visit = Visit {}
+  visit.watch(1.0)
+  visit.world.hand.fling_rotor(1.0, visit.world.turbine)
+  visit.watch(16.28)
+  expect not visit.seen.has(:stalled)
+  visit.watch(0.01)
+  expect visit.seen.has(:stalled)
+}
+
 test "dropping the wind lets her reverse the rotor" {
   var visit = Visit {}
   visit.world.wind.setting = 0

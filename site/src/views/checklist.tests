@@ -23,3 +23,18 @@ test "a tip stays hidden until it's asked for" {
   tab.click(css("summary", text: "Light the whole village"))
   expect tab.is_visible("Ten cottages need 30 kW.")
 }
+
+test "a rotor that stopped in a calm isn't counted as stalled when the wind is raised" {
+  set_time_limit(120s)
+  tab = open_page()
+  wait(1s)
+  tab.press("f")
+  wait(11s)
+  tab.type("Wind", "0")
+  wait(48s)
+  expect tab.texts(css(".speed dt")) == ["Stalled"] and tab.has_text(css(".grip"), "Gripping")
+  tab.type("Wind", each("12", "4"))
+  wait(2s)
+  expect tab.has_text(css(".seen summary"), "Shake her loose")
+  expect not tab.has_text(css(".seen summary"), "Let her stall the rotor")
+}
