@@ -70,3 +70,17 @@ pub fn Spotter.sees(self, sight: Sight, world: World) -> Bool {
     :gale_nap => wyvern.is_asleep() and @gale_seconds >= shortest_gale_seconds
   }
 }
+
+spec fn Spotter.after(self, world: World) -> Spotter {
+  var later = copy self
+  later.observe(world)
+  later
+}
+
+// A stall is only ever seen in the very step that the rotor stops in, with the wind then set to
+// 4 m/s or more.
+pub proof fn a_stall_is_seen_as_it_happens(spotter: Spotter, before: World, now: World) {
+  claim if spotter.after(before).after(now).sees(:stalled, now) {
+    before.turbine.rotor.spin > 0.0 and now.turbine.rotor.spin <= 0.0 and now.wind.setting >= 4
+  }
+}

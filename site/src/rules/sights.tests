@@ -49,6 +49,35 @@ test "flung off at 1 second in the usual breeze, she stalls the rotor at 17.29" 
   expect visit.seen.has(:stalled)
 }
 
+// She seldom stalls the rotor in a wind that's any stronger.
+type Setting = Int where 0 <= it <= 14
+type Seconds = Int where 1 <= it <= 15
+
+test "however the wind is changed, a stall is seen just as she stops the rotor, in 4 m/s or more" (
+  winds: [(Setting, Seconds); 4],
+) {
+  set_time_limit(120s)
+  var visit = Visit {}
+  visit.watch(1.0)
+  visit.world.hand.fling_rotor(1.0, visit.world.turbine)
+  visit.watch(11.0)
+  expect not visit.world.wyvern.feet.is_touching()
+
+  // The rotor's speed as she last came aboard, and its fastest since it last stopped.
+  var boarded_at = 0.0, fastest = 0.0
+  for (setting, seconds) in winds {
+    visit.world.wind.setting = setting
+    for frame in film(edit visit.world, F64(seconds)) {
+      visit.spotter.observe(frame)
+      spin = frame.turbine.rotor.spin
+      if not frame.wyvern.feet.is_touching() { boarded_at = spin }
+      is_stall = spin <= 0.0 and fastest > 0.5 and boarded_at > 0.5 and frame.wind.setting >= 4
+      expect visit.spotter.sees(:stalled, frame) == is_stall
+      fastest = if spin <= 0.0 { 0.0 } else { max(fastest, spin) }
+    }
+  }
+}
+
 test "dropping the wind lets her reverse the rotor" {
   var visit = Visit {}
   visit.world.wind.setting = 0
