@@ -39,7 +39,10 @@ have to say whether such a watch can set a best.
   clamber or a hang cuts that short. That she's waiting or dozing off is only said once it has been
   so for half a second without a break, and until then the earlier caption stays.
 - **Things to try** ticks itself off. A gale has to have blown for two seconds before a nap in it
-  counts. Start over and a reload both keep the ticks.
+  counts. A stall counts as the rotor stops, if the wind is then set to 4 m/s or more. She has to
+  have come aboard a running rotor, which is about 5 rpm, and had no help from your hand. A stop in a
+  lighter wind earns nothing, and the rotor has to run again before the next one can. Start over and
+  a reload both keep the ticks.
 - **Only the panel scrolls,** as far as its last line, and keys scroll it once the focus is in it.
   Whatever is ticked, the whole scene stays in view, with the scoreboard in a watch. That's only
   tested, on twelve sizes of window. The panel goes under the scene on an upright phone, or in any

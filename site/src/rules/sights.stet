@@ -21,12 +21,18 @@ pub Sight is Json
 // A gale that has only just risen may not have woken her yet.
 const shortest_gale_seconds = 2.0
 
+// A rotor that's faster than this, in radians a second, is running and not just creeping.
+const running_spin = 0.5
+
 // Watches the world, and remembers as much of the past as it takes to recognize a sight.
 pub type Spotter {
   // How far the rotor has turned since she last took hold of it.
   carried_angle: F64 = 0.0,
   // Whether the rotor was running when she came aboard, and no hand has helped her to slow it.
   is_braking_alone: Bool = false,
+  // Whether the rotor has run since it last stopped, and whether such a run ended in this step.
+  has_run: Bool = false,
+  has_just_stopped: Bool = false,
   // Whether a hand has moved the rotor or her tail since the rotor was last still.
   is_meddled_with: Bool = false,
   // How long it has been blowing a gale.
@@ -41,11 +47,13 @@ pub fn Spotter.observe(edit self, world: World) {
   @gale_seconds = if is_gale { @gale_seconds + step_seconds } else { 0.0 }
 
   spin = world.turbine.rotor.spin
+  @has_just_stopped = @has_run and spin <= 0.0
+  @has_run = spin > running_spin or (@has_run and spin > 0.0)
   if world.wyvern.feet.is_touching() {
     @carried_angle += spin * step_seconds
   } else {
     @carried_angle = 0.0
-    @is_braking_alone = spin > 0.5
+    @is_braking_alone = spin > running_spin
   }
 
   if world.hand.push(world.turbine).torque != 0.0 or world.surroundings().tail_pull is not none {
@@ -61,7 +69,7 @@ pub fn Spotter.sees(self, sight: Sight, world: World) -> Bool {
   rotor = world.turbine.rotor
   match sight {
     :shaken_loose => wyvern.activity == :falling(:torn_off)
-    :stalled => @is_braking_alone and rotor.spin <= 0.0 and world.wind.setting >= 4
+    :stalled => @is_braking_alone and @has_just_stopped and world.wind.setting >= 4
     :reversed => not @is_meddled_with and rotor.spin < -0.3
     :dangling => wyvern.activity is :hanging(_)
     :tower_bent => sway(world.turbine) >= 2.5
