@@ -10,13 +10,6 @@ SVG, written in Stet. Stet's pages are experimental, and this one has only been 
     stet prove          # proves the claims
     stet release        # writes the site to site/dist
 
-## An open question
-
-**Should there be any going back in a night watch?** The ticket for Go back 5 seconds doesn't mention
-the watch. There it would move her for nothing and lower the score, which the watch's first two
-rules forbid. So a watch refuses it. To allow it, those two rules would have to change, and you'd
-have to say whether such a watch can set a best.
-
 ## How to use it
 
 - **Drag or flick a blade, drag the tower, or pull her tail,** with a mouse or a finger. No key
@@ -36,8 +29,9 @@ have to say whether such a watch can set a best.
   for a fling, a tug or a gust.
 - **The caption** follows her thinking, and her tail's comes first while it's held. Each stays for at
   least 0.7 of the world's seconds, or 2.2 after a fall or a miss. A fall, a miss, or the start of a
-  clamber or a hang cuts that short. That she's waiting or dozing off is only said once it has been
-  so for half a second without a break, and until then the earlier caption stays.
+  clamber or a hang cuts that short, and during a fall one caption may replace another at once. That
+  she's waiting or dozing off is only said once it has been so for half a second without a break, and
+  until then the earlier caption stays.
 - **Things to try** ticks itself off. A gale has to have blown for two seconds before a nap in it
   counts. A stall counts as the rotor stops, if the wind is then set to 4 m/s or more. She has to
   have come aboard a running rotor, which is about 5 rpm, and had no help from your hand. A stop in a
