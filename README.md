@@ -109,8 +109,8 @@ your hand do, and none of it is left to a check at run time. The claims are in s
 **The proofs cover the simulation, and not the page around it.** So for every rule it's only tested
 that a pointer, a button or a key makes the move that it should, and that the page draws what the
 simulation says: her, the cottages, the caption and the figures. So is that the page runs the world
-at 120 steps a second. Every time here is the world's, which slow motion, a pause, a hidden tab and
-a screen with under ten frames a second all hold back.
+at 120 steps a second. Every time here but your hand's is the world's, which slow motion, a pause, a
+hidden tab and a screen with under ten frames a second all hold back.
 
 ### Her and the turbine
 
@@ -162,6 +162,26 @@ a screen with under ten frames a second all hold back.
    or clinging on with both feet.**
    - *Proved:* The caption is then the one for what she's doing, or else the one about her tail.
    - *Only tested:* Which of those two it is, and their words.
+
+### Flings, her mind and the ticks
+
+1. **A fling only ever pushes the way that your hand was going, or that its button says, and a still
+   hand flings nothing.**
+   - *Proved:* With no blade held, your hand only turns the rotor by a fling, and only the way of that
+     fling. A button's fling goes the way that it's asked to, if the rotor's speed is a number at all.
+     Otherwise only letting go begins one, if the last move that was recorded in that hold came in the
+     last quarter of a second, and never against that move.
+   - *Only tested:* Recording each move's angle round the hub, and its time. Also that a flick does
+     fling, how fast, and that it speeds up a rotor that's slower.
+2. **While a perch is ringed, no disc shows more than its own.**
+   - *Proved:* While she's making for a perch, the forecasts to be shown are those that she picked it
+     from. Hers is among them, and none is longer. Going back puts them back.
+   - *Only tested:* That the ring and the discs are drawn from those, in every frame.
+3. **She and the turbine move the same with Read her mind on or off.** That's only tested.
+4. **"Let her stall the rotor" is only ticked as the rotor stops, with the wind then set to 4 m/s or
+   more.**
+   - *Proved:* A stall is seen in no other step.
+   - *Only tested:* Which of those stops count, and that the page then ticks it.
 
 ### In a night watch
 
@@ -242,6 +262,7 @@ to her in free play, and check that:
   times a second, and is the only file that can change her or the turbine. The claims on those two
   are there and in wyvern.stet, mind.stet, choice.stet, forecast.stet, perch.stet, feet.stet,
   turbine.stet, wind.stet, hand.stet and report.stet.
+- stroke.stet decides whether letting go is a flick, and sights.stet recognizes the things to try.
 - forecast.tests has the plain model of her forecast, with its own copy of the physics. A deliberate
   change to the rotor, her weight or her wings has to be made there too.
 - game.stet wraps the world, and every move of the visitor's goes through it, in free play too. A

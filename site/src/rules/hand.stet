@@ -51,6 +51,10 @@ pub type Hand {
   claim every method except [advance] {
     identical(@tug, old @tug) or (@tug is some(tug) and tug.seconds_left == 0.9)
   }
+  // Only letting go or a button begins a fling, and nothing turns one round.
+  claim every method except [release, fling_rotor] {
+    if @fling is some(fling) { old @fling is some(was) and identical(fling.spin, was.spin) }
+  }
 
 pub fn Hand.new() -> Hand { Hand {} }
 
