@@ -10,8 +10,10 @@ fn Game.make(edit self, move: Move) { expect @attempt(move) == :allowed }
 fn Game.night(self) -> Watch { @watch else panic("it's free play") }
 fn Game.strength(self) -> F64 { F64(@night().strength_parts) / 600.0 }
 fn Game.is_holding(self) -> Bool { @world.hand.hold is not none }
-fn Game.is_flinging(self) -> Bool { @world.hand.push(@world.turbine).torque != 0.0 }
 fn Game.is_tugging(self) -> Bool { @world.surroundings().tail_pull is not none }
+
+// A fling leaves a faster rotor alone, so this tries the hand on one that's still.
+fn Game.is_flinging(self) -> Bool { @world.hand.push(World().turbine).torque != 0.0 }
 
 fn Game.on_blade(self) -> Vector { @world.turbine.blade_point(1, 9.0) }
 fn Game.on_tail(self) -> Vector { @world.figure.tail.tip() }
