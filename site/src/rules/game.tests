@@ -1,5 +1,5 @@
 import ./vector { heading, xy }
-import ./world { Across, Up }
+import ./visitor { Deed, move_for, on_blade, on_sky, on_tail, on_tower }
 
 fn Game.run(edit self, seconds: F64) {
   for _ in 0..(120.0 * seconds).round().to_int_clamped() { @step() }
@@ -15,10 +15,12 @@ fn Game.is_tugging(self) -> Bool { @world.surroundings().tail_pull is not none }
 // A fling leaves a faster rotor alone, so this tries the hand on one that's still.
 fn Game.is_flinging(self) -> Bool { @world.hand.push(World().turbine).torque != 0.0 }
 
-fn Game.on_blade(self) -> Vector { @world.turbine.blade_point(1, 9.0) }
-fn Game.on_tail(self) -> Vector { @world.figure.tail.tip() }
-const on_tower = xy(0.0, -6.0)
-const on_sky = xy(15.0, -14.0)
+// The world after this move, in free play.
+pub fn after_move(world: World, move: Move) -> World {
+  var game = Game { world, watch: none }
+  game.make(move)
+  game.world
+}
 
 // Leads the hand clockwise round the hub, at two radians a second. It took hold as the game began.
 fn Game.wheel(edit self, seconds: F64) {
@@ -74,7 +76,7 @@ test "a gust costs 2, another while it blows costs nothing, and strength comes b
 
 test "a blade that's wheeled is paid for until 4 seconds, and then let go without a fling" {
   var game = Game.night_watch()
-  game.make(:grab(game.on_blade()))
+  game.make(:grab(on_blade(game.world)))
   expect game.strength() == 3.0
   for (seconds, strength) in [(1.0, 3.0), (1.5, 1.5), (1.5, 0.0)] {
     game.wheel(seconds)
@@ -92,13 +94,13 @@ test "a blade that's wheeled is paid for until 4 seconds, and then let go withou
 
 test "taking hold covers a tap or a flick" {
   var game = Game.night_watch()
-  game.make(:grab(game.on_tail()))
+  game.make(:grab(on_tail(game.world)))
   game.run(0.1)
   game.make(:release(0.1))
   expect game.is_tugging() and game.strength() == 5.0
 
   game = Game.night_watch()
-  game.make(:grab(game.on_blade()))
+  game.make(:grab(on_blade(game.world)))
   game.wheel(0.5)
   game.make(:release(0.5))
   expect game.is_flinging() and game.strength() == 3.0
@@ -110,7 +112,7 @@ test "with 2 strength, a blade can't be held, the sky is free and the tower cost
   game.make(:tug)
 
   // Taking hold would have ended the fling.
-  expect game.attempt(:grab(game.on_blade())) == :short
+  expect game.attempt(:grab(on_blade(game.world))) == :short
   expect not game.is_holding() and game.is_flinging()
   game.make(:grab(on_sky))
   expect game.strength() == 2.0
@@ -168,31 +170,6 @@ test "nothing is refused in free play, and a hold lasts" {
 }
 
 type Tenths = Int where 0 <= it <= 40
-pub type Target = blade | tail | tower | sky
-
-pub type Deed =
-  | slide(WindSpeed)
-  | fling(Bool)
-  | gust
-  | tug
-  | press(Target)
-  | drag(Across, Up)
-  | lift(Bool)
-
-pub fn move_for(game: Game, deed: Deed) -> Move {
-  match deed {
-    :slide(speed) => :set_wind(speed)
-    :fling(is_forward) => :fling(if is_forward { 1.0 } else { -1.0 })
-    :gust => :gust
-    :tug => :tug
-    :press(:blade) => :grab(game.on_blade())
-    :press(:tail) => :grab(game.on_tail())
-    :press(:tower) => :grab(on_tower)
-    :press(:sky) => :grab(on_sky)
-    :drag(x, height) => :move_to(xy(F64(x), -F64(height)), 0.1)
-    :lift(is_tap) => :release(if is_tap { 0.1 } else { 1.0 })
-  }
-}
 
 // This goes by what a move does in free play, where the game goes by what it's about to do.
 fn price(before: Game, move: Move) -> F64 {
@@ -213,7 +190,7 @@ test "whatever is done, a watch goes as free play would with only the moves that
   var game = Game.night_watch(), plain = Game.free_play()
   var strength = 6.0, points = 0.0, steps = 0, held_steps = 0
   for (deed, tenths) in script {
-    move = move_for(game, deed)
+    move = move_for(game.world, deed)
     cost = price(plain, move)
     is_allowed = move is not :set_wind(_) and cost <= strength + 1e-6
     expect (game.attempt(move) == :allowed) == is_allowed

@@ -2,7 +2,8 @@ import ./choice
 import ./game { Game, Move }
 import ./perch { all_perches }
 import ./wind { WindSpeed }
-import ./world { Mischief, film, film_after }
+import ./visitor { Deed }
+import ./world { film, film_after }
 import ./wyvern { Surroundings }
 
 expect rpm(Rotor { angle: 0.0, spin: tau / 4.0 }).is_near(15.0, 1e-9)
@@ -111,13 +112,13 @@ fn expect_timely_captions(frames: [World]) {
 
 test "whatever is done to her, each caption comes up just when it should" (
   wind: WindSpeed,
-  script: List<(Mischief, u8)>,
+  script: List<(Deed, u8)>,
 ) {
   set_time_limit(120s)
   var world = World(), frames: List<World> = [World()]
   world.wind.setting = wind
   frames.append(film(edit world, 3.0))
-  for (mischief, pause) in script { frames.append(film_after(edit world, mischief, pause)) }
+  for (deed, pause) in script { frames.append(film_after(edit world, deed, pause)) }
   frames.append(film(edit world, 5.0))
   expect_timely_captions(frames)
 }

@@ -1,6 +1,7 @@
 // Each of these follows a sight's own tip.
 import ./vector { heading, xy }
-import ./world { Mischief, film, film_after, leaning_by }
+import ./visitor { Deed }
+import ./world { film, film_after, leaning_by }
 
 data Visit { world: World = World(), spotter: Spotter = Spotter(), seen: Set<Sight> = Set() }
 
@@ -157,12 +158,12 @@ fn reading(value: F64, places: Int) -> F64 {
 }
 
 test "whatever is done to her, the list agrees with what the page shows" (
-  script: List<(Mischief, u8)>,
+  script: List<(Deed, u8)>,
 ) {
   set_time_limit(120s)
   var world = World(), spotter = Spotter(), gale_steps = 0
-  for (mischief, pause) in script {
-    for frame in film_after(edit world, mischief, pause) {
+  for (deed, pause) in script {
+    for frame in film_after(edit world, deed, pause) {
       spotter.observe(frame)
       expect spotter.sees(:dangling, frame) == (frame.wyvern.activity is :hanging(_))
       expect spotter.sees(:tower_bent, frame)

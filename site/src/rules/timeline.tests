@@ -1,7 +1,7 @@
 import math { tau }
-import ./game { Deed, move_for }
 import ./report { Caption, rpm }
 import ./vector { heading, xy }
+import ./visitor { Deed, move_for }
 import ./world { World }
 
 fn Timeline.world(self) -> read World { @now.game.world }
@@ -183,7 +183,7 @@ test "whatever is done and undone, it's as if only the moves that still stand ha
   for turn in script {
     match turn {
       :do(deed) => {
-        move = move_for(timeline.now.game, deed)
+        move = move_for(timeline.world(), deed)
         timeline.make(move)
         moves.push((steps, move))
       }

@@ -1,6 +1,8 @@
 import ./body
 import ./forecast
+import ./game { after_move }
 import ./vector { xy }
+import ./visitor { Deed, move_for }
 import ./wind { WindSpeed }
 
 // The world after each step of the next `seconds`.
@@ -107,38 +109,10 @@ test "a perch that she expects to stay level does, if no gust comes" {
   expect checked > 10
 }
 
-pub type Across = Int where -60 <= it <= 60
-pub type Up = Int where -10 <= it <= 60
+fn World.suffer(edit self, deed: Deed) { self = after_move(self, move_for(self, deed)) }
 
-pub type Mischief =
-  | set_wind(WindSpeed)
-  | gust
-  | fling(is_forward: Bool)
-  | tug
-  | grab_perch(Perch)
-  | grab_tail
-  | grab_tower
-  | drag(Across, Up)
-  | release
-  | end_a_tap
-
-fn World.suffer(edit self, mischief: Mischief) {
-  match mischief {
-    :set_wind(setting) => @wind.setting = setting
-    :gust => @wind.call_gust()
-    :fling(is_forward) => @hand.fling_rotor(if is_forward { 1.0 } else { -1.0 }, @turbine)
-    :tug => @hand.tug_tail()
-    :grab_perch(perch) => @hand.grab(@turbine.position_of(perch), @turbine, @figure)
-    :grab_tail => @hand.grab(@figure.tail.tip(), @turbine, @figure)
-    :grab_tower => @hand.grab(xy(0.0, -5.0), @turbine, @figure)
-    :drag(x, height) => @hand.move_to(xy(F64(x), -F64(height)), @turbine, 0.1)
-    :release => @hand.release(@turbine, 1.0)
-    :end_a_tap => @hand.release(@turbine, 0.1)
-  }
-}
-
-pub fn film_after(edit world: World, mischief: Mischief, hundredths: u8) -> List<World> {
-  world.suffer(mischief)
+pub fn film_after(edit world: World, deed: Deed, hundredths: u8) -> List<World> {
+  world.suffer(deed)
   film(edit world, F64(hundredths) / 100.0)
 }
 
@@ -156,12 +130,12 @@ fn expect_no_harm(world: World) {
 }
 
 test "whatever is done to her, nothing breaks, and she goes back to sleep in the end" (
-  script: List<(Mischief, u8)>,
+  script: List<(Deed, u8)>,
 ) {
   set_time_limit(120s)
   var world = World()
-  for (mischief, pause) in script {
-    for frame in film_after(edit world, mischief, pause) { expect_no_harm(frame) }
+  for (deed, pause) in script {
+    for frame in film_after(edit world, deed, pause) { expect_no_harm(frame) }
   }
 
   world.suffer(:release)
@@ -314,9 +288,7 @@ test "with her tail held she finishes her stride, and begins no other until it's
 test "a tug or a tap keeps her from her next stride for as long as it lasts" {
   var world = in_mid_stride()
   _ = film(edit world, 0.45)
-  for mischief in each([Mischief.tug][..], [Mischief.grab_tail, :end_a_tap][..]) {
-    world.suffer(mischief)
-  }
+  for deed in each([Deed.tug][..], [Deed.grab_tail, :end_a_tap][..]) { world.suffer(deed) }
 
   _ = film(edit world, 0.05)
   expect film(edit world, 0.8).all(frame => frame.wyvern.activity is :resting(_))
@@ -374,12 +346,12 @@ test "in a dead calm, her whole weight starts the rotor turning from whichever p
 }
 
 test "whatever is done to her, the turbine bears all of her weight that isn't accelerating her" (
-  script: List<(Mischief, u8)>,
+  script: List<(Deed, u8)>,
 ) {
   set_time_limit(120s)
   var world = World()
-  for (mischief, pause) in script {
-    world.suffer(mischief)
+  for (deed, pause) in script {
+    world.suffer(deed)
     for _ in 0..pause {
       before = copy world
       world.step()
