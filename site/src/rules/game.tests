@@ -1,11 +1,8 @@
-import ./vector { heading, xy }
-import ./visitor { Deed, move_for, on_blade, on_sky, on_tail, on_tower }
+import ./visitor { Deed, Scene, move_for, on_blade, on_sky, on_tail, on_tower, take_blade }
 
 fn Game.run(edit self, seconds: F64) {
   for _ in 0..(120.0 * seconds).round().to_int_clamped() { @step() }
 }
-
-fn Game.make(edit self, move: Move) { expect @attempt(move) == :allowed }
 
 fn Game.night(self) -> Watch { @watch else panic("it's free play") }
 fn Game.strength(self) -> F64 { F64(@night().strength_parts) / 600.0 }
@@ -20,16 +17,6 @@ pub fn after_move(world: World, move: Move) -> World {
   var game = Game { world, watch: none }
   game.make(move)
   game.world
-}
-
-// Leads the hand clockwise round the hub, at two radians a second. It took hold as the game began.
-fn Game.wheel(edit self, seconds: F64) {
-  hub = xy(0.0, -22.0)
-  for _ in 0..(20.0 * seconds).round().to_int_clamped() {
-    point = hub + heading((@world.hand.position - hub).angle() + 0.1) * 9.0
-    @make(:move_to(point, @world.wind.seconds + 0.05))
-    @run(0.05)
-  }
 }
 
 test "left alone all night she never leaves the turbine, and the village gets about 40" {
@@ -76,17 +63,17 @@ test "a gust costs 2, another while it blows costs nothing, and strength comes b
 
 test "a blade that's wheeled is paid for until 4 seconds, and then let go without a fling" {
   var game = Game.night_watch()
-  game.make(:grab(on_blade(game.world)))
+  var drag = take_blade(edit game)
   expect game.strength() == 3.0
   for (seconds, strength) in [(1.0, 3.0), (1.5, 1.5), (1.5, 0.0)] {
-    game.wheel(seconds)
+    _ = drag.turn(edit game, 2.0 * seconds, seconds)
     expect game.strength() == strength and game.is_holding()
   }
 
   game.step()
   expect not game.is_holding() and not game.is_flinging()
-  game.wheel(0.5)
-  game.make(:release(4.5))
+  _ = drag.turn(edit game, 1.0, 0.5)
+  drag.let_go(edit game)
   expect not game.is_flinging()
   game.run(4.5 - 1.0 / 120.0)
   expect game.strength() == 1.0
@@ -100,9 +87,9 @@ test "taking hold covers a tap or a flick" {
   expect game.is_tugging() and game.strength() == 5.0
 
   game = Game.night_watch()
-  game.make(:grab(on_blade(game.world)))
-  game.wheel(0.5)
-  game.make(:release(0.5))
+  var drag = take_blade(edit game)
+  _ = drag.turn(edit game, 1.0, 0.5)
+  drag.let_go(edit game)
   expect game.is_flinging() and game.strength() == 3.0
 }
 

@@ -1,25 +1,8 @@
 import ./feet
-import ./vector { heading }
+import ./visitor { Pace, on_blade, take_blade, wheel }
 import ./world { World, asleep_on_tip, film, spinning_at }
 
 fn grab(edit world: World, point: Vector) { world.hand.grab(point, world.turbine, world.figure) }
-
-// Takes the blade that points up and to the right, and turns it through `angle`.
-fn drag_blade(edit world: World, angle: F64, seconds: F64) -> List<World> {
-  start = world.turbine.rotor.blade_angle(1)
-  grab(edit world, world.turbine.blade_point(1, 9.0))
-  var frames = List<World>()
-  for i in 1..=10 {
-    world.hand.move_to(
-      world.turbine.hub() + heading(start + angle * F64(i) / 10.0) * 9.0,
-      world.turbine,
-      seconds * F64(i) / 10.0,
-    )
-    frames.append(film(edit world, seconds / 10.0))
-  }
-
-  frames
-}
 
 fn is_torn_off(frames: [World]) -> Bool {
   frames.any(frame => frame.wyvern.activity == :falling(:torn_off))
@@ -37,52 +20,50 @@ test "the hand takes whatever is under it, and nothing from the sky" {
 
 test "a blade that's moved gently follows the hand without waking her, and isn't flung" {
   var world = World()
-  expect drag_blade(edit world, -0.4, 2.0).all(frame => frame.wyvern.is_asleep())
-  _ = film(edit world, 1.0)
-  expect world.turbine.blade_point(1, 9.0).distance_to(world.hand.position) < 0.3
-  world.hand.release(world.turbine, 3.0)
+  var drag = take_blade(edit world)
+  expect drag.turn(edit world, -0.4, 2.0).all(frame => frame.wyvern.is_asleep())
+  drag.rest(edit world, 1.0)
+  expect on_blade(world).distance_to(world.hand.position) < 0.3
+  drag.let_go(edit world)
   expect film(edit world, 1.0).all(frame => frame.turbine.rotor.spin.abs() < 0.1)
 }
 
 test "a quick flick spins the rotor that way, and throws her off" {
   direction = each(1.0, -1.0)
   var world = World()
-  _ = drag_blade(edit world, direction, 0.15)
-  world.hand.release(world.turbine, 0.15)
+  var drag = take_blade(edit world)
+  _ = drag.turn(edit world, direction, 0.15)
+  drag.let_go(edit world)
   expect film(edit world, 1.0).any(frame => direction * frame.turbine.rotor.spin > 2.5)
   expect not world.wyvern.feet.is_touching()
 }
 
 test "a click on a spinning blade doesn't fling it backward" {
   var world = spinning_at(2.3)
-  grab(edit world, world.turbine.blade_point(1, 9.0))
-  _ = film(edit world, 0.2)
-  world.hand.release(world.turbine, 0.2)
+  var drag = take_blade(edit world)
+  drag.rest(edit world, 0.2)
+  drag.let_go(edit world)
   expect film(edit world, 0.5).all(frame => frame.turbine.rotor.spin > 0.0)
 }
 
 test "a blade that's whirled faster than it can follow still goes the way that it's whirled" {
   direction = each(1.0, -1.0)
   var world = World()
-  _ = drag_blade(edit world, direction * 6.0, 0.5)
-  world.hand.release(world.turbine, 0.5)
+  var drag = take_blade(edit world)
+  _ = drag.turn(edit world, direction * 6.0, 0.5)
+  drag.let_go(edit world)
   _ = film(edit world, 0.4)
   expect direction * world.turbine.rotor.spin > 4.0
 }
 
 test "a whirled blade that's still held comes to the hand within three seconds, and isn't flung" {
   var world = spinning_at(0.0)
-  grab(edit world, world.turbine.blade_point(1, 9.0))
-  start = world.turbine.rotor.blade_angle(1)
-  for step in 1..=each(100, 300, 600) {
-    point = xy(0.0, -22.0) + heading(start + 0.15 * F64(step)) * 9.0
-    world.hand.move_to(point, world.turbine, world.wind.seconds)
-    world.step()
-  }
-
-  _ = film(edit world, 3.0)
-  expect world.turbine.blade_point(1, 9.0).distance_to(world.hand.position) < 1.0
-  world.hand.release(world.turbine, world.wind.seconds)
+  var drag = take_blade(edit world)
+  seconds = F64(each(100, 300, 600)) / 120.0
+  _ = drag.turn(edit world, 18.0 * seconds, seconds)
+  drag.rest(edit world, 3.0)
+  expect on_blade(world).distance_to(world.hand.position) < 1.0
+  drag.let_go(edit world)
   expect world.hand.fling is none
 }
 
@@ -91,32 +72,17 @@ type RotorSpeed = Int where -70 <= it <= 70
 type HandSpeed = Int where -200 <= it <= 200
 type DragTenths = Int where 1 <= it <= 40
 
-// Takes a blade, and circles the hub at a steady `rate`, with a move at every step.
-fn circle_hub(edit world: World, rate: F64, tenths: DragTenths) -> List<World> {
-  start = world.turbine.rotor.blade_angle(1)
-  grab(edit world, xy(0.0, -22.0) + heading(start) * 9.0)
-  var frames = List<World>()
-  for step in 1..=12 * tenths {
-    world.hand.move_to(
-      xy(0.0, -22.0) + heading(start + rate * F64(step) / 120.0) * 9.0,
-      world.turbine,
-      F64(step) / 120.0,
-    )
-    frames.append(film(edit world, 1.0 / 120.0))
-  }
-
-  world.hand.release(world.turbine, F64(tenths) / 10.0)
-  frames
-}
-
 test "however the rotor was turning, it's only flung by a hand that's moving, and that way" (
   spin: RotorSpeed,
   speed: HandSpeed,
   tenths: DragTenths,
 ) {
+  seconds = F64(tenths) / 10.0
   for rate in [F64(speed) / 10.0, F64(speed) / 100.0, 0.0] {
     var world = spinning_at(F64(spin) / 10.0)
-    _ = circle_hub(edit world, rate, tenths)
+    var drag = take_blade(edit world)
+    _ = drag.turn(edit world, rate * seconds, seconds)
+    drag.let_go(edit world)
     if world.hand.fling is some(fling) { expect rate.abs() > 0.4 and fling.spin * rate > 0.0 }
   }
 }
@@ -127,15 +93,18 @@ test "from rest, a rotor never turns against a brisk hand, and is flung when tha
 ) {
   direction = if speed < 0 { -1.0 } else { 1.0 }
   rate = direction * 2.0 + F64(speed) / 10.0
+  seconds = F64(tenths) / 10.0
   var world = spinning_at(0.0)
-  expect circle_hub(edit world, rate, tenths).all(frame => frame.turbine.rotor.spin * rate > 0.0)
+  var drag = take_blade(edit world)
+  frames = drag.turn(edit world, rate * seconds, seconds)
+  drag.let_go(edit world)
+  expect frames.all(frame => frame.turbine.rotor.spin * rate > 0.0)
   expect world.hand.fling is some(fling) and fling.spin * rate > 0.0
 }
 
-// A hand's times are in ticks of the visitor's clock, of which there are 120 a second.
+// A gesture lasts for up to half a second, in a `Drag`'s ticks.
 type Ticks = Int where 1 <= it <= 60
 type Gesture = sweep(HandSpeed, Ticks) | creep(HandSpeed, Ticks) | rest(Ticks)
-type Pace = full | slow | paused
 
 // This is in radians a second.
 fn Gesture.rate_and_ticks(self) -> (F64, Ticks) {
@@ -148,25 +117,20 @@ fn Gesture.rate_and_ticks(self) -> (F64, Ticks) {
 
 // Takes a blade, makes the gestures and lets go. Returns the hand's rate at each tick.
 fn perform(edit world: World, gestures: [Gesture], pace: Pace) -> List<F64> {
-  var angle = world.turbine.rotor.blade_angle(1), rates = List<F64>()
-  grab(edit world, xy(0.0, -22.0) + heading(angle) * 9.0)
+  var drag = take_blade(edit world, pace: pace), rates = List<F64>()
   for gesture in gestures {
     (rate, ticks) = gesture.rate_and_ticks()
-    for _ in 0..ticks {
-      rates.push(rate)
-      angle += rate / 120.0
-
-      // A pointer that's still sends nothing.
-      point = xy(0.0, -22.0) + heading(angle) * 9.0
-      if rate != 0.0 {
-        world.hand.move_to(point, world.turbine, F64(rates.size) / 120.0)
-      }
-
-      if pace == :full or (pace == :slow and rates.size % 4 == 0) { world.step() }
+    seconds = F64(ticks) / 120.0
+    if rate == 0.0 {
+      drag.rest(edit world, seconds)
+    } else {
+      _ = drag.turn(edit world, rate * seconds, seconds)
     }
+
+    rates.grow_by(ticks, rate)
   }
 
-  world.hand.release(world.turbine, F64(rates.size) / 120.0)
+  drag.let_go(edit world)
   rates
 }
 
@@ -231,7 +195,7 @@ test "a fling by button holds back no rotor, however fast it's going" (spin: Rot
 
 test "a flick that's interrupted isn't followed through" {
   var world = World()
-  _ = drag_blade(edit world, 1.0, 0.15)
+  _ = wheel(edit world, 1.0, 0.15)
   world.hand.drop()
   expect world.hand.push(world.turbine) == Push {}
 }
@@ -297,14 +261,14 @@ test "in a gale with a gust, Fling forward never leaves the rotor slower than it
 
 test "a held rotor doesn't shake itself apart, even with her on a tip" {
   var world = asleep_on_tip()
-  _ = drag_blade(edit world, -0.4, 2.0)
+  _ = wheel(edit world, -0.4, 2.0)
   expect not is_torn_off(film(edit world, 10.0))
   expect film(edit world, 3.0).all(frame => frame.turbine.tower.speed.abs() < 0.5)
 }
 
 test "on a tip that's slowly lifted out of level, she hangs and then lets go of her own accord" {
   var world = asleep_on_tip()
-  frames = drag_blade(edit world, 0.7, 8.0) + film(edit world, 2.0)
+  frames = wheel(edit world, 0.7, 8.0) + film(edit world, 2.0)
   expect frames.any(frame => frame.wyvern.activity == :falling(:gave_up))
     and not is_torn_off(frames)
 }
@@ -346,7 +310,7 @@ test "a tug adds 10 kN to a hand that's hauling on her tail, up to 30 kN in all"
 
 test "a tap on a blade or the tower is no tug" {
   var world = World()
-  grab(edit world, each(world.turbine.blade_point(1, 9.0), xy(0.0, -5.0)))
+  grab(edit world, each(on_blade(world), xy(0.0, -5.0)))
   expect world.hand.hold is not none
   world.hand.release(world.turbine, 0.0)
   expect world.surroundings().tail_pull is none
@@ -355,7 +319,6 @@ test "a tap on a blade or the tower is no tug" {
 test "catching a blade ends a fling" {
   var world = World()
   world.hand.fling_rotor(1.0, world.turbine)
-  grab(edit world, world.turbine.blade_point(1, 9.0))
-  world.hand.release(world.turbine, 0.0)
+  take_blade(edit world).let_go(edit world)
   expect world.hand.push(world.turbine) == Push {}
 }

@@ -1,28 +1,25 @@
 // Each of these follows a sight's own tip.
-import ./vector { heading, xy }
-import ./visitor { Deed }
+import ./game { Move }
+import ./vector { xy }
+import ./visitor { Deed, Scene, wheel }
 import ./world { film, film_after, leaning_by }
 
 data Visit { world: World = World(), spotter: Spotter = Spotter(), seen: Set<Sight> = Set() }
 
-fn Visit.watch(edit self, seconds: F64) {
-  for frame in film(edit @world, seconds) {
-    @spotter.observe(frame)
+Visit is Scene {
+  fn frame(self) -> World { @world }
+  fn make(edit self, move: Move) { @world.make(move) }
+  fn pass_step(edit self) {
+    @world.step()
+    @spotter.observe(@world)
     for sight in Sight.all {
-      if @spotter.sees(sight, frame) { @seen.add(sight) }
+      if @spotter.sees(sight, @world) { @seen.add(sight) }
     }
   }
 }
 
-// Takes a blade that she isn't on, turns the rotor through `angle`, and keeps hold of it.
-fn Visit.wheel(edit self, angle: F64, seconds: F64) {
-  turbine = @world.turbine
-  @world.hand.grab(turbine.blade_point(1, 9.0), turbine, @world.figure)
-  for i in 1..=100 {
-    toward = heading(turbine.rotor.blade_angle(1) + angle * F64(i) / 100.0)
-    @world.hand.move_to(turbine.hub() + toward * 9.0, @world.turbine, seconds * F64(i) / 100.0)
-    @watch(seconds / 100.0)
-  }
+fn Visit.watch(edit self, seconds: F64) {
+  for _ in 0..(120.0 * seconds).round().to_int_clamped() { @pass_step() }
 }
 
 test "nothing is ticked off for a visitor who only watches her sleep" {
@@ -111,13 +108,13 @@ test "the tower can be dragged far enough either way, but a small pull isn't eno
 
 test "wheeled round gently, she rides the whole way" {
   var visit = Visit {}
-  visit.wheel(each(1.1, -1.1) * tau, each(8.0, 12.0))
+  _ = wheel(edit visit, each(1.1, -1.1) * tau, each(8.0, 12.0))
   expect visit.seen.has(:full_circle)
 }
 
 test "most of a circle isn't a full one" {
   var visit = Visit {}
-  visit.wheel(0.9 * tau, 10.0)
+  _ = wheel(edit visit, 0.9 * tau, 10.0)
   expect visit.world.wyvern.feet.is_touching() and not visit.seen.has(:full_circle)
 }
 
@@ -125,7 +122,7 @@ test "a gale lights the village, and she only sleeps through its start if the ro
   is_held = each(true, false)
   var visit = Visit {}
   visit.world.wind.setting = 17
-  if is_held { visit.wheel(0.0, 10.0) } else { visit.watch(10.0) }
+  if is_held { _ = wheel(edit visit, 0.0, 10.0) } else { visit.watch(10.0) }
   expect visit.seen.has(:gale_nap) == is_held and visit.seen.has(:village_lit) != is_held
 }
 

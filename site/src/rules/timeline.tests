@@ -1,13 +1,12 @@
 import math { tau }
 import ./report { Caption, rpm }
-import ./vector { heading, xy }
-import ./visitor { Deed, move_for }
+import ./vector { xy }
+import ./visitor { Deed, Scene, move_for, on_blade, wheel }
 import ./world { World }
 
 fn Timeline.world(self) -> read World { @now.game.world }
 fn Timeline.steps(self) -> Int { (120.0 * @world().wind.seconds).round().to_int_clamped() }
 fn Timeline.seconds(self) -> F64 { (F64(@steps()) / 120.0).round_to(2) }
-fn Timeline.make(edit self, move: Move) { expect @attempt(move) == :allowed }
 
 fn Timeline.run_to(edit self, seconds: F64) {
   while @world().wind.seconds < seconds - 1e-6 { @step() }
@@ -100,7 +99,7 @@ test "her tail is let go with no tug, and she's asleep again by 6.1 seconds" {
 
 test "a blade that was in the middle of a flick is let go with no fling" {
   var timeline = Timeline(Game.free_play())
-  timeline.make(:grab(timeline.world().turbine.blade_point(1, 9.0)))
+  timeline.make(:grab(on_blade(timeline.world())))
   timeline.make(:move_to(xy(10.0, -22.0), 0.0))
   timeline.run_to(0.05)
   timeline.make(:release(0.05))
@@ -118,27 +117,16 @@ test "a move at the very moment that it goes back to is undone, and one a step s
   expect timeline.world().wyvern.is_asleep() == is_undone
 }
 
-// Takes a blade, and leads it six tenths of a turn in 4.8 seconds.
-fn Timeline.wheel(edit self) {
-  turbine = @world().turbine
-  @make(:grab(turbine.blade_point(1, 9.0)))
-  for i in 1..=576 {
-    toward = heading(turbine.rotor.blade_angle(1) + tau * F64(i) / 960.0)
-    @make(:move_to(turbine.hub() + toward * 9.0, F64(i) / 120.0))
-    @step()
-  }
-}
-
 test "turning that's been undone doesn't count toward a full circle, and the rest does" {
   var timeline = Timeline(Game.free_play())
-  timeline.wheel()
+  _ = wheel(edit timeline, 0.6 * tau, 4.8)
   expect timeline.go_back()
-  timeline.wheel()
+  _ = wheel(edit timeline, 0.6 * tau, 4.8)
   expect not timeline.now.spotter.sees(:full_circle, timeline.world())
 
   // This keeps the last turning, and undoes five seconds of holding still.
   timeline.go_back_at(9.8)
-  timeline.wheel()
+  _ = wheel(edit timeline, 0.6 * tau, 4.8)
   expect timeline.now.spotter.sees(:full_circle, timeline.world())
 }
 

@@ -1,8 +1,7 @@
 import ./body
 import ./forecast
-import ./game { after_move }
 import ./vector { xy }
-import ./visitor { Deed, move_for }
+import ./visitor { Deed, Scene, move_for }
 import ./wind { WindSpeed }
 
 // The world after each step of the next `seconds`.
@@ -109,7 +108,7 @@ test "a perch that she expects to stay level does, if no gust comes" {
   expect checked > 10
 }
 
-fn World.suffer(edit self, deed: Deed) { self = after_move(self, move_for(self, deed)) }
+fn World.suffer(edit self, deed: Deed) { @make(move_for(self, deed)) }
 
 pub fn film_after(edit world: World, deed: Deed, hundredths: u8) -> List<World> {
   world.suffer(deed)
