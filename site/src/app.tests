@@ -1,7 +1,7 @@
 import json
 import random
 import test_tabs { BoundingBox, BrowserTab, becomes_true, css, open_tab, wait }
-import ./helpers { first_point, hub, open_page, open_with, start_watch }
+import ./helpers { first_point, hub, notices, open_page, open_with, says, start_watch }
 import ./rules/sights { Sight }
 import ./rules/vector { xy }
 
@@ -93,7 +93,7 @@ test "no message covers a cottage, and a toast covers none of the four buttons" 
   tab = start_watch()
   wait(24s)
   for _ in 0..3 { tab.press("t") }
-  expect becomes_true(2s, () => tab.is_visible("12 m/s is coming"))
+  expect becomes_true(2s, () => notices(tab).has("12 m/s is coming"))
   for key in ["m", "g", "f"] { tab.press(key) }
   for (width, height) in screens {
     tab.resize(width, height)
@@ -107,7 +107,7 @@ test "a watch's aim and a refusal can both be read, and neither covers a cottage
   set_time_limit(120s)
   tab = start_watch()
   for _ in 0..3 { tab.press("f") }
-  expect tab.texts(css(".notices p")) == ["Keep the village lit until dawn", "Not enough strength"]
+  expect notices(tab) == ["Keep the village lit until dawn", "Not enough strength"]
   for (width, height) in screens[..] + short_screens {
     tab.resize(width, height)
     (aim, refusal) = (tab.bounding_box(css(".aim")), tab.bounding_box(css(".refusal")))
@@ -127,7 +127,7 @@ test "her longest caption and the note on her forecast both fit below the villag
   tab = open_page()
   tab.type("Wind", "21")
   wait(28s)
-  expect becomes_true(3s, () => tab.has_text(css(".caption"), "Nothing in reach"))
+  expect becomes_true(3s, () => says(tab, "Nothing in reach will stay level. She lets go."))
   tab.press("m")
   for (width, height) in screens {
     tab.resize(width, height)

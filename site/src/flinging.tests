@@ -1,6 +1,8 @@
 // Letting go of a blade. The hand's times are the visitor's, and its angles are round the hub.
 import test_tabs { BrowserTab, becomes_true, css, wait }
-import ./helpers { blade_tip, hub, is_holding, is_snoring, open_page, point_at }
+import ./helpers {
+  blade_tip, hub, is_holding, is_snoring, is_ticked, open_page, point_at, rpm_shown, ticks,
+}
 import ./rules/vector { Vector }
 
 with test_tabs
@@ -46,21 +48,15 @@ fn Drag.end(self, is_interrupted: Bool = false) {
   @tab.pointer_up()
 }
 
-// Backward is negative.
-fn rpm(tab: BrowserTab) -> Int {
-  figure = tab.texts(css(".speed dd"))[0].cut(' ').0.to_int() else panic("there's no reading")
-  if tab.has_text(css(".speed"), "Reversed") { -figure } else { figure }
-}
-
 test "a blade that's wound up one way and flicked the other is flung the way of the flick" {
   set_time_limit(120s)
   var drag = opening_drag()
   drag.turn(-90.0, 300ms)
   drag.turn(20.0, 100ms)
-  expect rpm(drag.tab) < -20
+  expect rpm_shown(drag.tab) < -20
   drag.end()
   wait(400ms)
-  expect rpm(drag.tab) > 0
+  expect rpm_shown(drag.tab) > 0
 }
 
 test "a flick of 60° in a tenth of a second takes the rotor past 25 rpm, and tears her off" {
@@ -68,9 +64,9 @@ test "a flick of 60° in a tenth of a second takes the rotor past 25 rpm, and te
   var drag = opening_drag()
   drag.turn(60.0, 100ms)
   drag.end()
-  expect becomes_true(500ms, () => rpm(drag.tab) > 25)
+  expect becomes_true(500ms, () => rpm_shown(drag.tab) > 25)
   wait(500ms)
-  expect drag.tab.has_text(css(".seen summary"), "Shake her loose")
+  expect is_ticked(drag.tab, "Shake her loose")
 }
 
 test "in a pause, a hand that has come to rest flings nothing, and one that's moving does" {
@@ -83,17 +79,17 @@ test "in a pause, a hand that has come to rest flings nothing, and one that's mo
   drag.end()
   drag.tab.press("p")
   wait(1s)
-  expect (rpm(drag.tab) == 0) == is_still and is_snoring(drag.tab) == is_still
-  expect (drag.tab.count(css(".seen")) == 0) == is_still
+  expect (rpm_shown(drag.tab) == 0) == is_still and is_snoring(drag.tab) == is_still
+  expect ticks(drag.tab).is_empty() == is_still
 }
 
 // The readings as the hand lets go, and at each tenth of a second for the next half.
 fn readings_after(drag: Drag, is_interrupted: Bool) -> List<Int> {
   drag.end(is_interrupted: is_interrupted)
-  var readings: List<Int> = [rpm(drag.tab)]
+  var readings: List<Int> = [rpm_shown(drag.tab)]
   for _ in 0..5 {
     wait(100ms)
-    readings.push(rpm(drag.tab))
+    readings.push(rpm_shown(drag.tab))
   }
 
   drag.tab.close()
@@ -134,10 +130,10 @@ test "a flick at 33 rpm speeds up a rotor that was doing 23, and no cottage goes
   tab = open_page()
   tab.type("Wind", "20")
   wait(9s)
-  expect rpm(tab) == 23
+  expect rpm_shown(tab) == 23
   var drag = press_blade(tab, 0.9)
   drag.turn(20.0, 100ms)
   drag.end()
   expect not becomes_true(500ms, () => tab.count(css(".cottage.lit")) < 10)
-  expect rpm(tab) > 23
+  expect rpm_shown(tab) > 23
 }

@@ -1,6 +1,7 @@
 import test_tabs { BrowserTab, becomes_true, css, wait }
 import ./helpers {
-  blade_tip, figure, is_holding, is_snoring, open_page, point_at, start_watch, tail_tip, trunk,
+  blade_tip, figure, is_holding, is_on, is_snoring, is_ticked, notices, open_page, point_at,
+  rpm_shown, says, start_watch, tail_tip, ticks, trunk,
 }
 import ./rules/vector { xy }
 
@@ -13,9 +14,6 @@ fn open_at(time: Duration) -> BrowserTab {
   wait(time)
   tab
 }
-
-fn says(tab: BrowserTab, caption: Str) -> Bool { tab.texts(css(".caption")) == [caption] }
-fn is_on(tab: BrowserTab, label: Str) -> Bool { tab.attribute(label, "aria-pressed") == "true" }
 
 // Her, the turbine, the wind, the cottages, the caption, the chart and the figures.
 fn picture(tab: BrowserTab) -> List<Text> {
@@ -46,12 +44,12 @@ test "R shows her fling again, and its tick stays, with no second toast" {
   wait(2500ms)
   expect says(tab, "She circles back, eyeing the blades.")
   tab.press("r")
-  expect picture(tab) == earlier and tab.texts(css(".speed dd")) == ["9 rpm"]
+  expect picture(tab) == earlier and rpm_shown(tab) == 9
   expect says(tab, "She clings on with both feet.")
-  expect tab.has_text(css(".seen summary"), "Shake her loose")
+  expect is_ticked(tab, "Shake her loose")
   expect_caption_after(tab, 400ms, "She clambers toward a better perch.")
   expect_caption_after(tab, 1600ms, "That was more than she could hold!")
-  expect tab.has_text(css(".seen summary"), "Shake her loose")
+  expect is_ticked(tab, "Shake her loose")
   expect not tab.is_visible("Done: Shake her loose")
 }
 
@@ -80,7 +78,7 @@ test "the button undoes a fling, and leaves no trace of it on the chart" {
   wait(4s)
   tab.click(go_back)
   expect picture(tab) == earlier and says(tab, "She's fast asleep.")
-  expect tab.texts(css(".speed dd")) == ["0 rpm"]
+  expect rpm_shown(tab) == 0
   expect_caption_after(tab, 11s, "She clambers toward a better perch.")
 }
 
@@ -160,7 +158,7 @@ test "a press that's undone isn't a tap when it's lifted, and a new one holds, e
   tab.press("r")
   tab.pointer_up()
   wait(700ms)
-  expect says(tab, "She's fast asleep.") and tab.texts(css(".speed dt")) == ["Stalled"]
+  expect says(tab, "She's fast asleep.") and rpm_shown(tab) == 0
 }
 
 test "it never goes back past the opening scene, or past Start over" {
@@ -188,20 +186,18 @@ test "in a watch it changes nothing and says why, and it's back in free play" {
   expect figure(tab, "score") != "0" and tab.attribute(go_back, "aria-disabled") == "true"
   tab.press("r")
   expect picture(tab) == before and is_on(tab, "Pause")
-  expect tab.texts(css(".notices p")) == ["No going back in a watch"]
+  expect notices(tab) == ["No going back in a watch"]
   wait(2s)
-  expect tab.texts(css(".notices p")).is_empty()
+  expect notices(tab).is_empty()
 
   tab.press_in(go_back, "enter")
-  expect picture(tab) == before and tab.is_visible("No going back in a watch")
+  expect picture(tab) == before and notices(tab) == ["No going back in a watch"]
   tab.click("Start over")
-  expect tab.texts(css(".notices p")).is_empty() and tab.attribute(go_back, "aria-disabled") is none
+  expect notices(tab).is_empty() and tab.attribute(go_back, "aria-disabled") is none
   opening = picture(tab)
   tab.press("r")
   expect picture(tab) == opening
 }
-
-fn ticks(tab: BrowserTab) -> List<Text> { tab.texts(css(".seen summary")) }
 
 test "going back takes away no tick, wherever it goes back to, and nor does a reload after it" {
   set_time_limit(120s)

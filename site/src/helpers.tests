@@ -1,4 +1,4 @@
-// Ways for page tests to read the drawing back, in the world's meters.
+// Ways for page tests to open the page and read it back. Places are in the world's meters.
 import test_tabs { BrowserTab, css, open_blank_tab, open_tab, wait }
 import ./rules/vector { Vector, xy }
 
@@ -60,3 +60,26 @@ pub fn start_watch() -> BrowserTab {
 pub fn figure(tab: BrowserTab, name: Str) -> Text { tab.texts(css(".{name} dd")).join(",") }
 
 pub fn best_shown(tab: BrowserTab) -> Text { tab.texts(css(".best-score")).join(",") }
+
+pub fn says(tab: BrowserTab, caption: Str) -> Bool { tab.texts(css(".caption")) == [caption] }
+pub fn ticks(tab: BrowserTab) -> List<Text> { tab.texts(css(".seen summary")) }
+pub fn is_ticked(tab: BrowserTab, title: Str) -> Bool { ticks(tab).has("{title} (done)") }
+pub fn is_aboard(tab: BrowserTab) -> Bool { tab.has_text(css(".grip"), "Gripping") }
+
+// These have to be where a screen reader is told of them.
+pub fn notices(tab: BrowserTab) -> List<Text> { tab.texts(css(".notices[role=status] > p")) }
+
+// Whether a switch, such as Pause, is on. It has to say one or the other.
+pub fn is_on(tab: BrowserTab, label: Str) -> Bool {
+  state = tab.attribute(label, "aria-pressed")
+  expect state == "true" or state == "false"
+  state == "true"
+}
+
+// The rotor's speed, where backward is negative. The word beside the figure has to agree with it.
+pub fn rpm_shown(tab: BrowserTab) -> Int {
+  [word, reading] = tab.texts(css(".speed dt, .speed dd")) else panic("there's no speed")
+  size = reading.strip_suffix(" rpm")?.parse_digits(10) else panic("{reading} isn't a speed")
+  expect if size == 0 { word == "Stalled" } else { word == "Turning" or word == "Reversed" }
+  if word == "Reversed" { -size } else { size }
+}

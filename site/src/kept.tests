@@ -1,9 +1,9 @@
 import test_tabs { BrowserTab, css, wait }
-import ./helpers { best_shown, figure, open_page, open_with, start_watch }
+import ./helpers {
+  best_shown, figure, is_ticked, notices, open_page, open_with, start_watch, ticks,
+}
 
 with test_tabs
-
-fn ticks(tab: BrowserTab) -> List<Text> { tab.texts(css(".seen summary")) }
 
 fn reverse_the_rotor(tab: BrowserTab) {
   tab.type("Wind", "0")
@@ -24,7 +24,7 @@ test "an abandoned watch leaves the best alone, and its ticks outlast a reload" 
       tab.click("Start over")
       tab.type("Wind", "5")
       for _ in 0..5 { tab.press("f") }
-      expect tab.value("Wind") == "5" and tab.count(css(".refusal")) == 0
+      expect tab.value("Wind") == "5" and notices(tab).is_empty()
     }
     "again" => tab.press("n")
     else => {}
@@ -33,7 +33,7 @@ test "an abandoned watch leaves the best alone, and its ticks outlast a reload" 
   expect best_shown(tab) == "Best 40"
   tab.reload()
   expect tab.count(css(".scoreboard")) == 0 and tab.is_enabled("Wind")
-  expect best_shown(tab) == "Best 40" and ticks(tab).has("Shake her loose (done)")
+  expect best_shown(tab) == "Best 40" and is_ticked(tab, "Shake her loose")
 }
 
 test "what can't be read is passed over, and doesn't cost the other thing that's kept" {
@@ -65,7 +65,7 @@ test "two tabs that earn ticks at the same time keep both" {
   for _ in 0..3 { first.press("t") }
   reverse_the_rotor(second)
   for tab in [first, second, open_page()] {
-    expect ticks(tab).has("Shake her loose (done)") and ticks(tab).has("Let her reverse it (done)")
+    expect is_ticked(tab, "Shake her loose") and is_ticked(tab, "Let her reverse it")
   }
 }
 

@@ -1,6 +1,7 @@
 import test_tabs { BrowserTab, becomes_true, css, wait }
 import ./helpers {
-  blade_tip, hub, is_holding, is_snoring, open_page, point_at, scene, tail_tip, trunk,
+  blade_tip, hub, is_aboard, is_holding, is_on, is_snoring, open_page, point_at, rpm_shown, says,
+  scene, tail_tip, trunk,
 }
 import ./rules/vector { xy }
 
@@ -28,8 +29,7 @@ test "a blade that's flicked with the pointer spins on after it's let go" {
   wait(50ms)
   tab.pointer_up()
   wait(500ms)
-  expect tab.texts(css(".speed dt")) == ["Turning"]
-  expect tab.texts(css(".speed dd")) is [reading] and (reading.cut(' ').0.to_int() else 0) > 25
+  expect rpm_shown(tab) > 25
 }
 
 test "pressing on the sky takes hold of nothing" {
@@ -100,10 +100,10 @@ test "Pause freezes her in the middle of a fling, and disturbing her ends the pa
   tab.click("Pause")
   frozen = trunk(tab)
   wait(1s)
-  expect trunk(tab) == frozen and tab.attribute("Pause", "aria-pressed") == "true"
+  expect trunk(tab) == frozen and is_on(tab, "Pause")
   tab.click("Tug her tail")
   wait(300ms)
-  expect trunk(tab) != frozen and tab.attribute("Pause", "aria-pressed") == "false"
+  expect trunk(tab) != frozen and not is_on(tab, "Pause")
 }
 
 test "in slow motion, four seconds take her as far as one does at full speed" {
@@ -153,7 +153,7 @@ test "a tap on her tail tugs it, but letting go of it after a while doesn't" {
   if not is_tap { wait(500ms) }
   tab.pointer_up()
   wait(700ms)
-  expect tab.has_text(css(".speed"), "Reversed") == is_tap
+  expect (rpm_shown(tab) < 0) == is_tap
 }
 
 test "in slow motion, letting go of her tail after most of a second isn't a tug" {
@@ -164,7 +164,7 @@ test "in slow motion, letting go of her tail after most of a second isn't a tug"
   wait(800ms)
   tab.pointer_up()
   wait(2s)
-  expect tab.texts(css(".speed dt")) == ["Stalled"]
+  expect rpm_shown(tab) == 0
 }
 
 test "a tap is under a quarter of the visitor's second, however fast the world is going" {
@@ -180,7 +180,7 @@ test "a tap is under a quarter of the visitor's second, however fast the world i
   tab.pointer_up()
   for key in keys { tab.press(key) }
   wait(700ms)
-  expect tab.has_text(css(".speed"), "Reversed") == (held_for < 250ms)
+  expect (rpm_shown(tab) < 0) == (held_for < 250ms)
 }
 
 test "a touch on her tail that's interrupted isn't a tug" {
@@ -221,8 +221,6 @@ test "only the main button takes hold of the tower, which is in the middle of th
   expect tab.count(css(".hint")) == 0
 }
 
-fn is_aboard(tab: BrowserTab) -> Bool { tab.has_text(css(".grip"), "Gripping") }
-
 // Flung off at 2 seconds, she's due to land at 14. This is a second before that.
 fn swooping_in() -> BrowserTab {
   tab = open_page()
@@ -260,7 +258,7 @@ test "no key or change of wind frees her tail, so she stays in the air until it 
   for key in ["b", "f", "g", "t", "m", "m", "s", "s", "p", "p"] { tab.press(key) }
   tab.type("Wind", "5")
   expect not becomes_true(15s, () => is_aboard(tab))
-  expect is_holding(tab) and tab.texts(css(".caption")) == ["She is not a kite."]
+  expect is_holding(tab) and says(tab, "She is not a kite.")
   tab.pointer_up()
   expect becomes_true(20s, () => is_aboard(tab))
 }
@@ -268,9 +266,9 @@ test "no key or change of wind frees her tail, so she stays in the air until it 
 test "the keys for a gust, a pause and slow motion do what their buttons do" {
   tab = open_page()
   for (key, label) in [("p", "Pause"), ("s", "Slow motion")] {
-    for is_on in [true, false] {
+    for should_be_on in [true, false] {
       tab.press(key)
-      expect tab.attribute(label, "aria-pressed") == "{is_on}"
+      expect is_on(tab, label) == should_be_on
     }
   }
 
@@ -284,17 +282,17 @@ test "a grab, a fling, a tug or a gust ends a pause, and the other controls don'
   tab.click("Pause")
   for label in ["Read her mind", "Slow motion", "Start over"] { tab.click(label) }
   tab.type("Wind", "9")
-  expect tab.attribute("Pause", "aria-pressed") == "true"
+  expect is_on(tab, "Pause")
 
   for label in ["Fling back", "Fling forward", "Tug her tail", "Call a gust"] {
     tab.click(label)
-    expect tab.attribute("Pause", "aria-pressed") == "false"
+    expect not is_on(tab, "Pause")
     tab.click("Pause")
   }
 
   point_at(tab, blade_tip(tab))
   tab.pointer_down()
-  expect tab.attribute("Pause", "aria-pressed") == "false"
+  expect not is_on(tab, "Pause")
 }
 
 test "a key that's held down is one tug, and doesn't tear her off as three would" {

@@ -48,8 +48,8 @@ pub fn move_for(world: World, deed: Deed) -> Move {
   }
 }
 
-// What a visitor can play with. `frame` is its world as it is now, and `make` expects the move to be
-// allowed.
+// What a visitor can play with. `frame` is its world as it is now, and `make` expects the move to
+// be allowed.
 pub trait Scene {
   frame(self) -> World
   make(edit self, move: Move)
@@ -91,7 +91,7 @@ pub fn take_blade<S: Scene>(edit scene: S, pace: Pace = :full) -> Drag {
   drag
 }
 
-// Goes steadily through `angle`, clockwise, with a move at every tick. Returns the world after each.
+// Turns steadily clockwise, with a move at every tick. Returns the world after each.
 pub fn Drag.turn<S: Scene>(edit self, edit scene: S, angle: F64, seconds: F64) -> List<World> {
   var frames = List<World>()
   for _ in 0..ticks_in(seconds) {

@@ -1,5 +1,5 @@
 import test_tabs { css, wait }
-import ../helpers { open_page }
+import ../helpers { is_aboard, is_ticked, open_page, rpm_shown, ticks }
 
 with test_tabs
 
@@ -9,7 +9,7 @@ test "a sight is ticked off and announced once, and starting over doesn't forget
   for round in 0..2 {
     tab.type("Wind", "0")
     wait(3s)
-    expect tab.texts(css(".seen summary")) == ["Let her reverse it (done)"]
+    expect ticks(tab) == ["Let her reverse it (done)"]
     expect tab.is_visible("Done: Let her reverse it") == (round == 0)
     tab.click("Start over")
     wait(4s)
@@ -32,9 +32,9 @@ test "a rotor that stopped in a calm isn't counted as stalled when the wind is r
   wait(11s)
   tab.type("Wind", "0")
   wait(48s)
-  expect tab.texts(css(".speed dt")) == ["Stalled"] and tab.has_text(css(".grip"), "Gripping")
+  expect rpm_shown(tab) == 0 and is_aboard(tab)
   tab.type("Wind", each("12", "4"))
   wait(2s)
-  expect tab.has_text(css(".seen summary"), "Shake her loose")
-  expect not tab.has_text(css(".seen summary"), "Let her stall the rotor")
+  expect is_ticked(tab, "Shake her loose")
+  expect not is_ticked(tab, "Let her stall the rotor")
 }

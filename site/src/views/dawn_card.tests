@@ -1,5 +1,5 @@
 import test_tabs { BrowserTab, becomes_true, css, role, wait }
-import ../helpers { best_shown, figure, is_holding, is_snoring, point_at, start_watch }
+import ../helpers { best_shown, figure, is_holding, is_snoring, notices, point_at, start_watch }
 import ../rules/vector { xy }
 
 with test_tabs
@@ -90,5 +90,5 @@ test "dawn ends a drag, and on a phone the card covers no cottage and no button"
   expect not tab.bounding_boxes(css(".walls, .roof, .buttons")).any(box => box.overlaps(place))
   tab.click("Another watch")
   expect figure(tab, "time") == "2:00"
-  expect tab.texts(css(".notices p")) == ["Keep the village lit until dawn"]
+  expect notices(tab) == ["Keep the village lit until dawn"]
 }

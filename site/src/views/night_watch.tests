@@ -1,6 +1,7 @@
 import test_tabs { BrowserTab, css, wait }
 import ../helpers {
-  blade_tip, figure, is_holding, is_snoring, open_page, point_at, start_watch, tail_tip, trunk,
+  blade_tip, figure, is_holding, is_on, is_snoring, notices, open_page, point_at, start_watch,
+  tail_tip, trunk,
 }
 import ../rules/vector { heading, xy }
 
@@ -9,8 +10,6 @@ with test_tabs
 const aim = "Keep the village lit until dawn"
 
 fn figures(tab: BrowserTab) -> List<Text> { tab.texts(css(".scoreboard dd")) }
-fn notices(tab: BrowserTab) -> List<Text> { tab.texts(css(".notices p")) }
-fn is_paused(tab: BrowserTab) -> Bool { tab.attribute("Pause", "aria-pressed") == "true" }
 
 test "a watch starts from the opening scene, unpaused and with nothing held, and N begins again" {
   tab = open_page()
@@ -23,10 +22,10 @@ test "a watch starts from the opening scene, unpaused and with nothing held, and
     tab.press("f")
     wait(1500ms)
     tab.press("p")
-    expect is_holding(tab) and is_paused(tab)
+    expect is_holding(tab) and is_on(tab, "Pause")
     if round == 0 { tab.press_in("Night watch", "enter") } else { tab.press("n") }
     expect figures(tab) == ["2:00", "0", "6.0"] and tab.value("Wind") == "8"
-    expect trunk(tab).distance_to(start) < 0.1 and not is_holding(tab) and not is_paused(tab)
+    expect trunk(tab).distance_to(start) < 0.1 and not is_holding(tab) and not is_on(tab, "Pause")
     tab.pointer_up()
   }
 }
@@ -37,7 +36,7 @@ test "each watch says what it's for, for five of the world's seconds, and free p
   expect notices(tab).is_empty()
   for _ in 0..2 {
     tab.press("n")
-    expect tab.texts(css("[role=status] > p")) == [aim]
+    expect notices(tab) == [aim]
     wait(4900ms)
     tab.press("p")
     wait(10s)
@@ -95,7 +94,7 @@ test "what can't be paid for is refused, says so, and ends no pause" {
   tab.click("Call a gust")
   expect notices(tab) == ["Not enough strength"]
   wait(6s)
-  expect is_paused(tab) and figures(tab) == before and trunk(tab) == place
+  expect is_on(tab, "Pause") and figures(tab) == before and trunk(tab) == place
 }
 
 test "each button shows its cost, and whether it can be paid" {
@@ -152,7 +151,7 @@ test "the sky is free, a tap on her tail costs 1, and with 2 left a blade isn't 
   for key in ["f", "p"] { tab.press(key) }
   point_at(tab, blade_tip(tab))
   tab.pointer_down()
-  expect not is_holding(tab) and is_paused(tab) and figure(tab, "strength") == "2.0"
+  expect not is_holding(tab) and is_on(tab, "Pause") and figure(tab, "strength") == "2.0"
   expect notices(tab) == [aim, "Not enough strength"]
 }
 

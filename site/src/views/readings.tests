@@ -1,9 +1,7 @@
 import test_tabs { BrowserTab, becomes_true, css, role, wait }
-import ../helpers { hub, open_page, point_at, tail_tip }
+import ../helpers { hub, open_page, point_at, rpm_shown, says, tail_tip }
 
 with test_tabs
-
-fn says(tab: BrowserTab, caption: Str) -> Bool { tab.texts(css(".caption")) == [caption] }
 
 // The heights of the chart's line, oldest first, where up is positive.
 fn trace_heights(tab: BrowserTab) -> List<F64> {
@@ -40,7 +38,7 @@ test "with her held away, the rotor turns just as a free one does" {
   expect says(tab, "She is not a kite.")
 
   // In 8 m/s that's 0.963 radians a second, which is 9.2 rpm and 13 kW.
-  expect tab.texts(css(".speed > *")) == ["Turning", "9 rpm"]
+  expect rpm_shown(tab) == 9
   expect tab.texts(css(".power dd")) == ["13 kW"]
   expect tab.count(css(".cottage.lit")) == 4
   expect tab.texts(css(".grip span")) == ["No feet on the turbine", "0.0 of 0 kN"]
@@ -54,7 +52,7 @@ test "in a calm her weight reverses the rotor, which makes no power" {
   tab = open_page()
   tab.type("Wind", "0")
   wait(3s)
-  expect tab.texts(css(".speed dt")) == ["Reversed"] and tab.texts(css(".power dd")) == ["0 kW"]
+  expect rpm_shown(tab) < 0 and tab.texts(css(".power dd")) == ["0 kW"]
   expect (trace_heights(tab).last() else 0.0) < -5.0
   expect becomes_true(2s, () => says(tab, "She clambers toward a better perch."))
 }

@@ -1,6 +1,6 @@
 import random
 import test_tabs { BoundingBox, BrowserTab, becomes_true, css, wait }
-import ../helpers { blade_tip, first_point, hub, open_page, point_at, trunk }
+import ../helpers { blade_tip, first_point, hub, is_aboard, open_page, point_at, says, trunk }
 import ../rules/vector { xy }
 
 with test_tabs
@@ -37,10 +37,10 @@ test "she lands on the perch that's ringed" {
   tab = open_page()
   expect tab.count(css(".goal")) == 0
   for _ in 0..3 { tab.click("Tug her tail") }
-  expect becomes_true(20s, () => tab.has_text(css(".caption"), "swoops in"))
+  expect becomes_true(20s, () => says(tab, "She's picked a perch, and swoops in."))
   wait(1900ms)
   expect first_point(tab, ".goal", "transform").distance_to(trunk(tab)) < 2.8
-  expect becomes_true(300ms, () => tab.has_text(css(".grip"), "Gripping"))
+  expect becomes_true(300ms, () => is_aboard(tab))
 }
 
 fn middle(box: BoundingBox) -> Vector { xy(box.x + box.width / 2.0, box.y + box.height / 2.0) }
@@ -104,7 +104,7 @@ test "all through a landing, the discs are those that she picked from, however y
   }
 
   // The first frame with no ring already has her forecasts from the perch.
-  expect tab.count(css(".goal")) == 0 and tab.has_text(css(".grip"), "Gripping")
+  expect tab.count(css(".goal")) == 0 and is_aboard(tab)
   expect tab.count(css(".forecast")) == 11 and best_unlit_figure(tab) == 6.8
 }
 
