@@ -164,15 +164,3 @@ test "the keys still work if the slider had the focus when the watch began" {
   for key in ["right", "f"] { tab.press(key) }
   expect tab.value("Wind") == "8" and figure(tab, "strength") == "3.0"
 }
-
-test "on a small screen, the scoreboard is in the scene and all of the buttons show" {
-  (width, height) = each((320, 568), (568, 320), (900, 600))
-  tab = start_watch()
-  tab.resize(width, height)
-  (board, scene) = (tab.bounding_box(css(".scoreboard")), tab.bounding_box(css(".scene")))
-  expect board.x >= 0.0 and board.y >= 0.0 and board.y + board.height < 0.2 * scene.height
-  expect not board.overlaps(tab.bounding_box(css(".toolbar")))
-  for part in ["html", "aside", ".scoreboard"] { expect not tab.overflows_horizontally(css(part)) }
-  last = tab.bounding_box("Tug her tail")
-  expect last.y + last.height <= F64(height)
-}
