@@ -1,3 +1,4 @@
+import ./watch { rank }
 import ./visitor { Deed, Scene, move_for, on_blade, on_sky, on_tail, on_tower, take_blade }
 
 fn Game.run(edit self, seconds: F64) {
@@ -137,6 +138,23 @@ test "flinging four times a second pays for nine flings, and nothing counts afte
   expect game.attempt(:fling(1.0)) == :barred
   game.run(5.0)
   expect lit_cottages(game.world.turbine.rotor) > 0 and game.night() == at_dawn
+}
+
+test "one key, pressed four times a second all night, earns its own score and rank" {
+  (move, score, title) = each(
+    (Move.fling(1.0), 734, "Lamplighter"),
+    (Move.gust, 626, "Lamplighter"),
+    (Move.tug, 371, "Candle bearer"),
+    (Move.fling(-1.0), 29, "A dark night"),
+  )
+
+  var game = Game.night_watch()
+  while not game.night().is_over() {
+    _ = game.attempt(move)
+    game.run(0.25)
+  }
+
+  expect game.night().score() == score and rank(game.night().score()) == title
 }
 
 test "dawn opens the hand" {

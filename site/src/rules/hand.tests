@@ -1,4 +1,5 @@
 import ./feet
+import ./report { rpm }
 import ./visitor { Pace, on_blade, take_blade, wheel }
 import ./world { World, asleep_on_tip, film, spinning_at }
 
@@ -36,6 +37,21 @@ test "a quick flick spins the rotor that way, and throws her off" {
   drag.let_go(edit world)
   expect film(edit world, 1.0).any(frame => direction * frame.turbine.rotor.spin > 2.5)
   expect not world.wyvern.feet.is_touching()
+}
+
+test "a flick of 5.8° round the upright hub flings a blade, and one of 5.6° only drops it" {
+  is_flung = each(true, false)
+  var world = World()
+  _ = film(edit world, 1.0)
+  var drag = take_blade(edit world)
+  _ = drag.turn(edit world, (if is_flung { 5.8 } else { 5.6 }).to_radians(), 0.05)
+  drag.let_go(edit world)
+  expect (world.hand.fling is not none) == is_flung
+  if is_flung {
+    expect is_torn_off(film(edit world, 0.5)) and rpm(world.turbine.rotor).round() == 19.0
+  } else {
+    expect film(edit world, 1.0).all(frame => frame.wyvern.is_asleep())
+  }
 }
 
 test "a click on a spinning blade doesn't fling it backward" {

@@ -25,13 +25,13 @@ test "the history has ten samples a second, and forgets all but the last thirty 
   }
 }
 
-// Each caption that comes up in the first `seconds`, if this move is made at 1 second. Its time is
-// the start of its step, to the nearest hundredth.
-fn captions_after(move: Move, seconds: Int) -> List<(F64, Text)> {
+// Each caption that comes up in the first `seconds`, if this move is made at 1 second, and at
+// any step that's given as `again_at`. Its time is the start of its step, to the nearest hundredth.
+fn captions_after(move: Move, seconds: Int, again_at: Int? = none) -> List<(F64, Text)> {
   var game = Game.free_play(), narrator = Narrator(World())
   var captions: List<(F64, Text)> = [(0.0, narrator.caption.words)]
   for step in 0..120 * seconds {
-    if step == 120 { _ = game.attempt(move) }
+    if step == 120 or again_at == step { _ = game.attempt(move) }
     game.step()
     narrator.observe(game.world)
     if captions.last()?.1 != narrator.caption.words {
@@ -49,6 +49,23 @@ test "after a fling, she's said to clamber as soon as she sets off, and never to
     (1.93, "She clambers toward a better perch."),
     (3.55, "That was more than she could hold!"),
     (5.76, "She circles back, eyeing the blades."),
+  ]
+}
+
+test "after a fling back she clings on, clambers, and is asleep again before 12 seconds" {
+  captions = captions_after(:fling(-1.0), 20)
+  expect captions.has((1.93, "She clings on with both feet."))
+  expect captions.has((3.9, "She clambers toward a better perch."))
+  expect captions.has((11.73, "She's fast asleep."))
+}
+
+test "after two quick tugs, one caption replaces another in the middle of her fall" {
+  expect captions_after(:tug, 5, again_at: 144) == [
+    (0.0, "She's fast asleep."),
+    (1.0, "That is her tail. She digs her claws in."),
+    (1.93, "She is not a kite."),
+    (2.1, "That was more than she could hold!"),
+    (4.31, "She circles back, eyeing the blades."),
   ]
 }
 

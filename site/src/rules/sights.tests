@@ -1,5 +1,6 @@
 // Each of these follows a sight's own tip.
 import ./game { Move }
+import ./report { rpm }
 import ./vector { xy }
 import ./visitor { Deed, Scene, wheel }
 import ./world { film, film_after, leaning_by }
@@ -45,6 +46,40 @@ test "flung off at 1 second in the usual breeze, she stalls the rotor at 17.29" 
   expect not visit.seen.has(:stalled)
   visit.watch(0.01)
   expect visit.seen.has(:stalled)
+}
+
+// The rotor's speed after each step of the next `seconds`.
+fn Visit.rpms(edit self, seconds: Int) -> List<F64> {
+  var rpms = List<F64>()
+  for _ in 0..120 * seconds {
+    @pass_step()
+    rpms.push(rpm(@world.turbine.rotor).round())
+  }
+
+  rpms
+}
+
+test "a stop in a calm earns nothing, but she stalls the rotor at 71.22 once it has run again" {
+  var visit = Visit {}
+  visit.watch(1.0)
+  visit.make(:fling(1.0))
+  visit.watch(11.0)
+  visit.make(:set_wind(0))
+  visit.watch(48.0)
+  expect visit.world.turbine.rotor.spin == 0.0
+  visit.make(:set_wind(8))
+  expect visit.rpms(11).max() == 8.0
+  visit.watch(0.2)
+  expect not visit.seen.has(:stalled)
+  visit.watch(0.04)
+  expect visit.seen.has(:stalled)
+}
+
+test "she rides out a fling back to 19 rpm, and that isn't her reversing the rotor" {
+  var visit = Visit {}
+  visit.watch(1.0)
+  visit.make(:fling(-1.0))
+  expect visit.rpms(19).min() == -19.0 and visit.seen.is_empty()
 }
 
 // She seldom stalls the rotor in a wind that's any stronger.

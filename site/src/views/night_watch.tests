@@ -97,6 +97,35 @@ test "what can't be paid for is refused, says so, and ends no pause" {
   expect is_on(tab, "Pause") and figures(tab) == before and trunk(tab) == place
 }
 
+test "each refusal stays for 1.5 of the visitor's seconds since it last came, in a fixed order" {
+  (short, no_going_back) = ("Not enough strength", "No going back in a watch")
+  tab = open_page()
+  for key in ["n", "f", "f", "p", "t"] { tab.press(key) }
+  wait(1s)
+  tab.press("r")
+  expect notices(tab) == [aim, short, no_going_back] and tab.count(css(".strength.short")) == 1
+  wait(750ms)
+  expect notices(tab) == [aim, no_going_back] and tab.count(css(".strength.short")) == 0
+  wait(250ms)
+  tab.press("r")
+  wait(1s)
+  expect notices(tab) == [aim, no_going_back]
+  wait(750ms)
+  expect notices(tab) == [aim]
+  for key in ["r", "t"] { tab.press(key) }
+  expect notices(tab) == [aim, short, no_going_back]
+
+  // A new watch clears both, and their time running out doesn't cut a later one short.
+  wait(1s)
+  tab.press("n")
+  expect notices(tab) == [aim]
+  tab.press("r")
+  wait(1400ms)
+  expect notices(tab) == [aim, no_going_back]
+  wait(200ms)
+  expect notices(tab) == [aim]
+}
+
 test "each button shows its cost, and whether it can be paid" {
   tab = start_watch()
   expect tab.texts(css(".cost")) == ["3 strength", "3 strength", "2 strength", "1 strength"]
