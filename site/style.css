@@ -28,13 +28,21 @@ main {
 
 .stage { container-type: size; position: relative; overflow: hidden; user-select: none; -webkit-user-select: none; }
 
-/* However narrow the stage is, the title or the scoreboard has this much of it, and the tools get the rest. */
-.stage { --heading-room: 9.2rem; }
+/* The title or the scoreboard shares the top of the stage with the tools, which toolbar.css arranges.
+   It leaves --tools-room for a row of four small ones, but however narrow the stage is, it has
+   --heading-room, and the tools get the rest. */
+.stage {
+  --small-tool: 2.25rem;
+  --small-tool-gap: 0.2rem;
+  --small-tool-inset: 0.6rem;
+  --tools-room: calc(4 * var(--small-tool) + 3 * var(--small-tool-gap) + var(--small-tool-inset));
+  --heading-room: 9.2rem;
+}
 
 /* One of the world's meters, as camera.stet frames it. */
 .stage > * { --meter: min(100cqw / 40, 100cqh / 45); }
 
-hgroup { --left: 1.5rem; position: absolute; top: 1.25rem; left: var(--left); max-width: max(100% - var(--left) - 10.5rem, var(--heading-room) - var(--left)); pointer-events: none; }
+hgroup { --left: 1.5rem; position: absolute; top: 1.25rem; left: var(--left); max-width: max(100% - var(--left) - var(--tools-room) - 0.3rem, var(--heading-room) - var(--left)); pointer-events: none; }
 hgroup p { margin: 0.3rem 0 0; font: italic 1.1rem var(--font-heading); color: #c9d2f2; }
 h1 { margin: 0; font: 600 clamp(1.3rem, 2.6vw, 2.6rem) / 1.05 var(--font-heading); color: var(--cream); }
 h2 { margin: 0; font: 600 1.15rem / 1.3 var(--font-heading); color: var(--cream); }

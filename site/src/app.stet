@@ -3,11 +3,12 @@ import widgets/toasts
 import widgets/tooltips
 import ./play
 import ./views/checklist { Checklist }
-import ./views/controls { Mischief, StartWatch, Toolbar, keyed_commands }
+import ./views/controls { Mischief, StartWatch, keyed_commands }
 import ./views/dawn_card { DawnCard }
 import ./views/night_watch { Notices, Scoreboard }
 import ./views/readings { Readings }
 import ./views/stage { Stage }
+import ./views/toolbar { Toolbar }
 
 view Page() {
   var listener = shortcuts.Listener()

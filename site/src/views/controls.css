@@ -32,61 +32,29 @@ input { width: 100%; margin: 0.25rem 0 0.5rem; }
 .buttons .unaffordable > :global(svg) { color: inherit; }
 .unaffordable .cost { color: var(--ember); background: var(--rule); }
 
-.toolbar { position: absolute; top: 1.25rem; right: 1.25rem; display: flex; gap: 0.35rem; }
-.toolbar button { color: var(--cream); background: #10172f99; border: 0; border-radius: 2rem; }
-.toolbar button:hover { background: #10172fdd; }
-.toolbar button[aria-pressed="true"] { color: var(--night); background: var(--amber); }
-.toolbar button[aria-disabled] { opacity: 0.5; cursor: not-allowed; }
-
-/* Where a fifth in the row would crowd the title or the scoreboard, it goes underneath. */
-@container (width < 29rem) or (56rem < width < 72rem) {
-  .toolbar { padding-bottom: 0.35rem; }
-  .toolbar button:last-child { position: absolute; top: 100%; right: 0; }
-}
-
-@media (hover: none) {
-  :is(.buttons, .start-watch) :global(kbd.shortcut) { display: none; }
-}
-
 @media (max-height: 40rem) {
   input { display: block; margin: 0 0 0.35rem; }
 }
 
+/* In a small landscape window the panel is thin, so the buttons take one column. */
 @media (max-width: 40rem) and (orientation: landscape) {
   .buttons { grid-template-columns: 1fr; }
-  .start-watch :global(kbd.shortcut) { display: none; }
 }
 
-/* In a thin panel the keys' caps go, and then a label may take two lines. */
-@container (width < 10rem) {
-  .buttons :global(kbd.shortcut) { display: none; }
-}
-
+/* In a thin panel under the scene they keep two, and a label may take two lines. */
 @media (orientation: portrait) {
   @container (width < 18rem) {
     .buttons { grid-template-columns: auto auto; }
     .buttons button { line-height: 1.1; text-align: start; white-space: normal; }
-    :is(.buttons, .start-watch) :global(kbd.shortcut) { display: none; }
   }
 }
 
-@container (max-width: 56rem) {
-  .toolbar span { display: none; }
+/* The keys' caps go on a touch screen, and where the panel has no room. Night watch's is the first to go. */
+:is(.buttons, .start-watch) :global(kbd.shortcut) {
+  @media (hover: none) { display: none; }
+  @container (width < 10rem) { display: none; }
+  @media (orientation: portrait) { @container (width < 18rem) { display: none; } }
 }
-
-@container (max-width: 34rem) {
-  .toolbar { top: 0.6rem; right: 0.6rem; gap: 0.2rem; }
-  .toolbar button { width: 2.25rem; min-width: 0; height: 2.25rem; min-height: 0; padding: 0; }
-}
-
-/* On a phone that's under Pause, between the blades and the moon. */
-@container (width < 29rem) {
-  .toolbar button:last-child { right: 2.45rem; }
-}
-
-/* Where even four won't fit beside the title or the scoreboard, there are three, with two under them. */
-@container (width < 20rem) {
-  .toolbar { --tool: min(2.25rem, (100cqw - var(--heading-room) - 1rem) / 3); right: 0.4rem; flex-wrap: wrap; justify-content: end; width: calc(3 * var(--tool) + 0.5rem); }
-  .toolbar button { width: var(--tool); height: var(--tool); }
-  .toolbar button:last-child { position: static; }
+.start-watch :global(kbd.shortcut) {
+  @media (max-width: 40rem) and (orientation: landscape) { display: none; }
 }

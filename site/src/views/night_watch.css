@@ -22,7 +22,7 @@ dd { margin: 0; font-size: 1.6rem; line-height: 1.15; font-variant-numeric: tabu
 .refusal { background: var(--ember); }
 
 @container (max-width: 34rem) {
-  .scoreboard { top: 0.4rem; left: 0.4rem; width: clamp(var(--heading-room) - 0.4rem, 100% - 11rem, 12rem); padding: 0.2rem 0.35rem 0.35rem; }
+  .scoreboard { --margin: 0.4rem; top: var(--margin); left: var(--margin); width: clamp(var(--heading-room) - var(--margin), 100% - var(--tools-room) - 2 * var(--margin), 12rem); padding: 0.2rem 0.35rem 0.35rem; }
   dt { font-size: 0.65rem; }
   dd { font-size: 1.05rem; }
   .pips { margin-top: 0.15rem; }
