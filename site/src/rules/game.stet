@@ -1,6 +1,6 @@
 // The world, in free play or in a night watch. All that the visitor does to it comes through here.
+import ./cottages { lit_cottages }
 import ./hand { hold_at }
-import ./report { lit_cottages }
 import ./vector { Vector }
 import ./watch { Cost, Watch }
 import ./wind { WindSpeed }

@@ -1,5 +1,5 @@
 import ./feet
-import ./report { rpm }
+import ./readings { rpm }
 import ./visitor { Pace, on_blade, take_blade, wheel }
 import ./world { World, asleep_on_tip, film, spinning_at }
 

@@ -1,7 +1,8 @@
 // Things to try to see, and how each is recognized.
 import json { Json }
 import math { tau }
-import ./report { cottage_count, lit_cottages, sway }
+import ./cottages { cottage_count, lit_cottages }
+import ./readings { sway }
 import ./wind { gale }
 import ./world { World, step_seconds }
 

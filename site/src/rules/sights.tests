@@ -1,6 +1,6 @@
 // Each of these follows a sight's own tip.
 import ./game { Move }
-import ./report { rpm }
+import ./readings { rpm }
 import ./vector { xy }
 import ./visitor { Deed, Scene, wheel }
 import ./world { film, film_after, leaning_by }

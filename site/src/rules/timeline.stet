@@ -1,6 +1,7 @@
 // A game as it goes by, and its last five seconds, so that the visitor can go back.
 import ./game { Answer, Game, Move }
-import ./report { History, Narrator }
+import ./history { History }
+import ./narrator { Narrator }
 import ./sights { Spotter }
 import ./watch { steps_per_second }
 

@@ -1,5 +1,6 @@
 import math { tau }
-import ./report { Caption, rpm }
+import ./narrator { Caption }
+import ./readings { rpm }
 import ./vector { xy }
 import ./visitor { Deed, Scene, move_for, on_blade, wheel }
 import ./world { World }

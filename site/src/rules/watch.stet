@@ -1,6 +1,6 @@
 // A night watch's clock, score and strength. These are all counted in the world's steps, in whole
 // numbers, so that no rounding builds up.
-import ./report { cottage_count }
+import ./cottages { cottage_count }
 import ./wind { WindSpeed }
 
 pub const steps_per_second = 120

@@ -1,7 +1,8 @@
 // The instruments: the turbine's figures, a chart of its speed, and the strain on her feet.
 import ../play
 import ../rules/feet { Feet, grip_per_foot }
-import ../rules/report { Sample, history_size, power, rotor_state, rpm, sway }
+import ../rules/history { Sample, history_size }
+import ../rules/readings { power, rotor_state, rpm, sway }
 import ../rules/vector { xy }
 import ./paths { polyline }
 

@@ -1,6 +1,6 @@
 // The scene. The backdrop has an <svg> to itself, so that it isn't painted again at every frame.
 import ../play
-import ../rules/report { lit_cottages }
+import ../rules/cottages { lit_cottages }
 import ../rules/vector { Vector, xy }
 import ../rules/watch { steps_until_dawn }
 import ../rules/world { World }

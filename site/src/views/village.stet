@@ -1,5 +1,5 @@
 // The village that the turbine powers. Its cottages light up from the nearest outward.
-import ../rules/report { cottage_count }
+import ../rules/cottages { cottage_count }
 import ../rules/vector { xy }
 import ./landscape { village_hill }
 import ./paths { pair, scatter }

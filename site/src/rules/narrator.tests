@@ -1,29 +1,10 @@
 import ./choice
 import ./game { Game, Move }
 import ./perch { all_perches }
-import ./wind { WindSpeed }
 import ./visitor { Deed }
+import ./wind { WindSpeed }
 import ./world { film, film_after }
 import ./wyvern { Surroundings }
-
-expect rpm(Rotor { angle: 0.0, spin: tau / 4.0 }).is_near(15.0, 1e-9)
-
-expect [-0.06, -0.05, 0.05, 0.06].map(spin => Text(rotor_state(Rotor { angle: 0.0, spin })))
-  == ["Reversed", "Stalled", "Stalled", "Turning"]
-
-test "the history has ten samples a second, and forgets all but the last thirty seconds" {
-  var world = World(), history = History()
-  world.wind.setting = 20
-  frames = film(edit world, 40.0)
-  for frame in frames { history.observe(frame) }
-
-  expect history.samples.size == 300
-  for i, sample in history.samples {
-    then = frames[1200 + 12 * i]
-    expect sample
-      == Sample { rpm: rpm(then.turbine.rotor), is_aboard: then.wyvern.feet.is_touching() }
-  }
-}
 
 // Each caption that comes up in the first `seconds`, if this move is made at 1 second, and at
 // any step that's given as `again_at`. Its time is the start of its step, to the nearest hundredth.

@@ -1,29 +1,7 @@
-// What the page says about the world, in words and figures.
-import math { tau }
+// The caption: what there is to say of her, and when it's said.
 import ./forecast { is_level }
 import ./mind { Activity }
-import ./rotor { Rotor }
-import ./turbine { Turbine }
 import ./world { World, step_seconds }
-
-pub fn rpm(rotor: Rotor) -> F64 { rotor.spin * 60.0 / tau }
-
-// The word goes by the rounded figure that's shown beside it, so that the two always agree.
-pub fn rotor_state(rotor: Rotor) -> Str {
-  shown = rpm(rotor).round()
-  if shown > 0.0 { "Turning" } else if shown < 0.0 { "Reversed" } else { "Stalled" }
-}
-
-// These two are rounded as they're shown, so that what goes by them agrees with the readings.
-pub fn sway(turbine: Turbine) -> F64 { turbine.tower.offset.abs().round_to(1) }
-pub fn power(rotor: Rotor) -> F64 { rotor.kilowatts().round() }
-
-pub const cottage_count = 10
-const kilowatts_per_cottage = 3.0
-
-pub fn lit_cottages(rotor: Rotor) -> Int {
-  (power(rotor) / kilowatts_per_cottage).floor().to_int_clamped(low: 0, high: cottage_count)
-}
 
 pub table Caption | words: Str {
   claws_in        | "That is her tail. She digs her claws in."
@@ -107,27 +85,4 @@ fn describe(world: World) -> Caption {
     :landing(_) => :landing
     :missed => :missed
   }
-}
-
-// The chart shows this many samples, one for each tenth of a second.
-pub const history_size = 300
-const steps_per_sample = 12
-
-pub data Sample { rpm: F64, is_aboard: Bool }
-
-// The last half minute, oldest first.
-pub type History { pub readonly samples: List<Sample> = [], steps: Int = 0 }
-  claim @samples.size <= history_size
-
-pub fn History.new() -> History { History {} }
-
-// This is called once after each of the world's steps.
-pub fn History.observe(edit self, world: World) {
-  @steps = (@steps + 1) % steps_per_sample
-  if @steps != 1 { return }
-  if @samples.size == history_size { _ = @samples.remove(0) }
-  @samples.push(Sample {
-    rpm: rpm(world.turbine.rotor),
-    is_aboard: world.wyvern.feet.is_touching(),
-  })
 }
