@@ -2,6 +2,7 @@
 import widgets/toasts
 import ./kept
 import ./rules/choice { Prospect }
+import ./rules/clock { step_seconds }
 import ./rules/game { Game, Move }
 import ./rules/hand { hold_at }
 import ./rules/sights { Sight }
@@ -9,7 +10,6 @@ import ./rules/timeline { Timeline }
 import ./rules/vector { Vector }
 import ./rules/watch { Score }
 import ./rules/wind { WindSpeed }
-import ./rules/world { step_seconds }
 
 // A hidden tab gets no frames, so a long gap between two counts as this many seconds.
 const longest_frame = 0.1

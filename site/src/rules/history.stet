@@ -1,10 +1,11 @@
 // What the chart shows: the rotor's speed, and whether she was aboard.
+import ./clock { steps_per_second }
 import ./readings { rpm }
 import ./world { World }
 
 // The chart shows this many samples, one for each tenth of a second.
 pub const history_size = 300
-const steps_per_sample = 12
+const steps_per_sample = steps_per_second / 10
 
 pub data Sample { rpm: F64, is_aboard: Bool }
 

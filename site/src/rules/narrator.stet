@@ -1,7 +1,8 @@
 // The caption: what there is to say of her, and when it's said.
+import ./clock { step_seconds, steps_per_second }
 import ./forecast { is_level }
 import ./mind { Activity }
-import ./world { World, step_seconds }
+import ./world { World }
 
 pub table Caption | words: Str {
   claws_in        | "That is her tail. She digs her claws in."
@@ -21,7 +22,7 @@ pub table Caption | words: Str {
 
 // She's often at rest for just a moment between two moves. It takes half a second to be worth
 // saying that she waits or dozes.
-const settling_steps = 60
+const settling_steps = steps_per_second / 2
 
 // Keeps each caption up for long enough to be read.
 pub type Narrator {

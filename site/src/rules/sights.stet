@@ -1,10 +1,11 @@
 // Things to try to see, and how each is recognized.
 import json { Json }
 import math { tau }
+import ./clock { step_seconds }
 import ./cottages { cottage_count, lit_cottages }
 import ./readings { sway }
 import ./wind { gale }
-import ./world { World, step_seconds }
+import ./world { World }
 
 pub table Sight | title: Str                           | tip: Str {
   shaken_loose  | "Shake her loose"                    | "Flick a blade hard, or haul on her tail."

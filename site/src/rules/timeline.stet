@@ -1,9 +1,9 @@
 // A game as it goes by, and its last five seconds, so that the visitor can go back.
+import ./clock { steps_per_second }
 import ./game { Answer, Game, Move }
 import ./history { History }
 import ./narrator { Narrator }
 import ./sights { Spotter }
-import ./watch { steps_per_second }
 
 const steps_back = 5 * steps_per_second
 

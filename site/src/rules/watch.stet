@@ -1,9 +1,9 @@
 // A night watch's clock, score and strength. These are all counted in the world's steps, in whole
 // numbers, so that no rounding builds up.
+import ./clock { steps_per_second }
 import ./cottages { cottage_count }
 import ./wind { WindSpeed }
 
-pub const steps_per_second = 120
 pub const steps_until_dawn = 120 * steps_per_second
 const warning_steps = 5 * steps_per_second
 const opening_steps = 5 * steps_per_second

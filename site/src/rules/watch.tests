@@ -1,7 +1,3 @@
-import ./world { step_seconds }
-
-expect F64(steps_per_second) * step_seconds == 1.0
-
 fn Watch.shine(edit self, lit_count: Int, steps: Int) {
   for _ in 0..steps { @advance(lit_count, false) }
 }

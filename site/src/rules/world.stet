@@ -1,6 +1,7 @@
 // The wind, the turbine and the wyvern together.
 import math { pi }
 import ./choice
+import ./clock { step_seconds }
 import ./figure { Figure }
 import ./forecast { Outlook }
 import ./hand { Hand }
@@ -9,9 +10,6 @@ import ./rotor { Rotor }
 import ./turbine { Bend, Turbine }
 import ./wind { Wind }
 import ./wyvern { Surroundings, Wyvern }
-
-// Every step is this many seconds, so that she does the same on any screen.
-pub const step_seconds = 1.0 / 120.0
 
 // The page's controls can only write the wind and the hand, and the claims hold whatever those are.
 pub type World {

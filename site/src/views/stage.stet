@@ -1,5 +1,6 @@
 // The scene. The backdrop has an <svg> to itself, so that it isn't painted again at every frame.
 import ../play
+import ../rules/clock { steps_per_second }
 import ../rules/cottages { lit_cottages }
 import ../rules/vector { Vector, xy }
 import ../rules/watch { steps_until_dawn }
@@ -17,8 +18,8 @@ fn point_of(event: PointerEvent) -> Vector {
   camera.point_under(xy(event.x, event.y), xy(event.width, event.height))
 }
 
-// The backdrop follows a watch in jumps of this many steps, which is a fifth of a second.
-const backdrop_steps = 24
+// The backdrop follows a watch in jumps of a fifth of a second.
+const backdrop_steps = steps_per_second / 5
 
 pub view Stage() {
   live night = play.game.watch.map(
