@@ -1,6 +1,7 @@
 // The running world, and the controls that change it.
 import widgets/toasts
 import ./kept
+import ./refusals
 import ./rules/choice { Prospect }
 import ./rules/clock { step_seconds }
 import ./rules/game { Game, Move }
@@ -106,21 +107,8 @@ task drop_on_blur {
 // Returns false if the move is refused.
 fn attempt(move: Move) -> Bool {
   answer = @timeline.attempt(move)
-  if answer == :short { say_strength_is_short() }
+  if answer == :short { refusals.show(:short_of_strength) }
   answer == :allowed
-}
-
-// The page says so for as long as this runs. That's by the visitor's clock, so it ends in a pause.
-pub action say_strength_is_short() {
-  restart if running
-
-  await sleep(1.5s)
-}
-
-pub action say_no_going_back() {
-  restart if running
-
-  await sleep(1.5s)
 }
 
 pub fn press(pointer: Int, point: Vector, time_stamp: F64) {
@@ -196,7 +184,7 @@ pub fn obey(command: Command) {
 fn go_back() {
   pointer_position = @world.hand.position
   if not @timeline.go_back() {
-    say_no_going_back()
+    refusals.show(:no_going_back)
     return
   }
 
@@ -212,6 +200,5 @@ fn begin(take fresh: Game) {
   @game_number += 1
   @dawn = none
   @holding_pointer = none
-  say_strength_is_short.stop()
-  say_no_going_back.stop()
+  refusals.clear()
 }

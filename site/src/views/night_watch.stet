@@ -1,5 +1,6 @@
 // What a watch shows over the scene.
 import ../play
+import ../refusals
 import ../rules/watch { Watch, most_strength, parts_per_strength }
 
 pub view Scoreboard(watch: Watch) {
@@ -13,7 +14,7 @@ pub view Scoreboard(watch: Watch) {
         <dd>"{watch.seconds_left() / 60}:{(watch.seconds_left() % 60).zero_pad(2)}"</dd>
       </div>
       <div class="score"><dt>"Score"</dt><dd>"{watch.score().with_commas()}"</dd></div>
-      <div class="strength" class.short={play.say_strength_is_short.running}>
+      <div class="strength" class.short={refusals.shown.has(:short_of_strength)}>
         <dt>"Strength"</dt>
         <dd>"{@tenths / 10}.{@tenths % 10}"</dd>
       </div>
@@ -41,7 +42,6 @@ pub view Notices() {
     if play.game.watch?.coming_wind() is some(speed) {
       <p class="coming">"{speed} m/s is coming"</p>
     }
-    if play.say_strength_is_short.running { <p class="refusal">"Not enough strength"</p> }
-    if play.say_no_going_back.running { <p class="refusal">"No going back in a watch"</p> }
+    for refusal in refusals.shown { <p class="refusal">{refusal.words}</p> }
   </div>
 }
