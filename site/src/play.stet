@@ -5,10 +5,8 @@ import ./refusals
 import ./rules/choice { Prospect }
 import ./rules/clock { step_seconds }
 import ./rules/game { Game, Move }
-import ./rules/hand { hold_at }
 import ./rules/sights { Sight }
 import ./rules/timeline { Timeline }
-import ./rules/vector { Vector }
 import ./rules/watch { Score }
 import ./rules/wind { WindSpeed }
 
@@ -32,22 +30,12 @@ pub var dawn: Dawn? = none
 pub var is_paused = false
 pub var is_slow = false
 pub var shows_thoughts = false
-pub var has_grabbed = false
 
 // Her forecasts, while they're shown. They change too fast to read if they follow every frame.
 pub var prospects = List<Prospect>()
 
 // Time that has passed on the screen, but is less than a whole step.
 var spare_seconds = 0.0
-
-// The pointer that has hold of something. Any other fingers are ignored until it lets go.
-var holding_pointer: Int? = none
-
-// When it took hold, in milliseconds.
-var held_since = 0.0
-
-pub live is_holding = @holding_pointer is not none
-pub live can_grab = hold_at(@world.hand.position, @world.turbine, @world.figure) is not none
 
 task run {
   run while not @is_paused
@@ -66,7 +54,6 @@ fn advance(seconds: F64) {
   while @spare_seconds >= step_seconds {
     @spare_seconds -= step_seconds
     @timeline.step()
-    if @world.hand.hold is none { @holding_pointer = none }
     look_for_sights()
     look_for_dawn()
   }
@@ -96,48 +83,14 @@ task read_her_mind {
   }
 }
 
-// A button that's released in another window is never reported.
-task drop_on_blur {
-  loop {
-    await Window.wait_for(["blur"])
-    if @holding_pointer is some(pointer) { cancel(pointer) }
-  }
-}
-
 // Returns false if the move is refused.
-fn attempt(move: Move) -> Bool {
+pub fn attempt(move: Move) -> Bool {
   answer = @timeline.attempt(move)
   if answer == :short { refusals.show(:short_of_strength) }
   answer == :allowed
 }
 
-pub fn press(pointer: Int, point: Vector, time_stamp: F64) {
-  if @is_holding { return }
-  if not attempt(:grab(point)) or @world.hand.hold is none { return }
-  @holding_pointer = pointer
-  @held_since = time_stamp
-  @has_grabbed = true
-  @is_paused = false
-}
-
-fn held_seconds(time_stamp: F64) -> F64 { (time_stamp - @held_since) / 1000.0 }
-
-pub fn move(pointer: Int, point: Vector, time_stamp: F64) {
-  if @is_holding and @holding_pointer != pointer { return }
-  _ = attempt(:move_to(point, held_seconds(time_stamp)))
-}
-
-pub fn release(pointer: Int, time_stamp: F64) {
-  if @holding_pointer != pointer { return }
-  _ = attempt(:release(held_seconds(time_stamp)))
-  @holding_pointer = none
-}
-
-pub fn cancel(pointer: Int) {
-  if @holding_pointer != pointer { return }
-  _ = attempt(:drop)
-  @holding_pointer = none
-}
+pub fn set_paused(is_paused: Bool) { @is_paused = is_paused }
 
 pub fn set_wind(setting: WindSpeed) { _ = attempt(:set_wind(setting)) }
 
@@ -189,16 +142,14 @@ fn go_back() {
   }
 
   @times_gone_back += 1
-  @holding_pointer = none
 
   // The pointer hasn't moved, and its cursor goes by what's under it now.
-  _ = attempt(:move_to(pointer_position, 0.0))
+  _ = attempt(:hover(pointer_position))
 }
 
 fn begin(take fresh: Game) {
   @timeline = Timeline(fresh)
   @game_number += 1
   @dawn = none
-  @holding_pointer = none
   refusals.clear()
 }

@@ -3,7 +3,7 @@ import ./helpers {
   blade_tip, hub, is_aboard, is_holding, is_on, is_snoring, open_page, point_at, rpm_shown, says,
   scene, tail_tip, trunk,
 }
-import ./rules/vector { xy }
+import ./rules/vector { Vector, xy }
 
 with test_tabs
 

@@ -1,7 +1,7 @@
 // The notices that say why something wasn't done.
 
 // They're shown in this order, whichever came first.
-pub table Refusal | words: Str {
+pub table Refusal   | words: Str {
   short_of_strength | "Not enough strength"
   no_going_back     | "No going back in a watch"
 }

@@ -11,6 +11,7 @@ pub type Move =
   | fling(direction: F64)
   | gust
   | tug
+  | hover(Vector)
   | grab(Vector)
   | move_to(point: Vector, held_seconds: F64)
   | release(held_seconds: F64)
@@ -46,7 +47,7 @@ pub fn Game.cost(self, move: Move) -> Cost {
       some(_) => 1
       none => 0
     }
-    :set_wind(_) | :move_to(_, _) | :release(_) | :drop => 0
+    :set_wind(_) | :hover(_) | :move_to(_, _) | :release(_) | :drop => 0
   }
 }
 
@@ -104,6 +105,7 @@ pub fn Game.attempt(edit self, move: Move) -> Answer {
     :fling(direction) => @world.hand.fling_rotor(direction, @world.turbine)
     :gust => @world.wind.call_gust()
     :tug => @world.hand.tug_tail()
+    :hover(point) => @world.hand.hover(point)
     :grab(point) => @world.hand.grab(point, @world.turbine, @world.figure)
     :move_to(point, held_seconds) => @world.hand.move_to(point, @world.turbine, held_seconds)
     :release(held_seconds) => @world.hand.release(@world.turbine, held_seconds)

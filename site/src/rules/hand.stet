@@ -89,6 +89,11 @@ pub fn hold_at(point: Vector, turbine: Turbine, figure: Figure) -> Hold? {
   if distance <= reach { nearest } else { none }
 }
 
+// Moves an empty hand. One that's holding something has to say when it moved, by `move_to`.
+pub fn Hand.hover(edit self, point: Vector) {
+  if @hold is none { @position = point }
+}
+
 pub fn Hand.grab(edit self, point: Vector, turbine: Turbine, figure: Figure) {
   claim @stroke.sweeps.is_empty()
 

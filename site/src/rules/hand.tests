@@ -1,6 +1,6 @@
 import ./feet
 import ./readings { rpm }
-import ./visitor { Pace, on_blade, take_blade, wheel }
+import ./visitor { Pace, on_blade, on_sky, on_tower, take_blade, wheel }
 import ./world { World, asleep_on_tip, film, spinning_at }
 
 fn grab(edit world: World, point: Vector) { world.hand.grab(point, world.turbine, world.figure) }
@@ -17,6 +17,15 @@ test "the hand takes whatever is under it, and nothing from the sky" {
   expect hold_at(figure.tail.tip(), turbine, figure) is some(:tail(12, _))
   expect hold_at(figure.position, turbine, figure) is some(:tail(0, _))
   expect hold_at(xy(15.0, -10.0), turbine, figure) is none
+}
+
+test "hovering moves an empty hand, and not one that's holding something" {
+  var world = World()
+  world.hand.hover(on_sky)
+  expect world.hand.position == on_sky
+  grab(edit world, on_tower)
+  world.hand.hover(on_sky)
+  expect world.hand.position == on_tower
 }
 
 test "a blade that's moved gently follows the hand without waking her, and isn't flung" {

@@ -22,6 +22,7 @@ pub type Deed =
   | gust
   | fling(is_forward: Bool)
   | tug
+  | hover(Across, Up)
   | grab_perch(Perch)
   | grab_blade
   | grab_tail
@@ -37,6 +38,7 @@ pub fn move_for(world: World, deed: Deed) -> Move {
     :gust => :gust
     :fling(is_forward) => :fling(if is_forward { 1.0 } else { -1.0 })
     :tug => :tug
+    :hover(x, height) => :hover(xy(F64(x), -F64(height)))
     :grab_perch(perch) => :grab(world.turbine.position_of(perch))
     :grab_blade => :grab(on_blade(world))
     :grab_tail => :grab(on_tail(world))

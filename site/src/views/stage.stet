@@ -1,5 +1,6 @@
 // The scene. The backdrop has an <svg> to itself, so that it isn't painted again at every frame.
 import ../play
+import ../pointer
 import ../rules/clock { steps_per_second }
 import ../rules/cottages { lit_cottages }
 import ../rules/vector { Vector, xy }
@@ -35,14 +36,14 @@ pub view Stage() {
     preserveAspectRatio="xMidYMax meet"
     role="img"
     aria-label="A wyvern and a wind turbine"
-    class.can-grab={play.can_grab}
-    class.holding={play.is_holding}
+    class.can-grab={pointer.can_grab}
+    class.holding={pointer.is_holding}
     on.pointerdown={
-      if event.button == 0 { play.press(event.id, point_of(event), event.time_stamp) }
+      if event.button == 0 { pointer.press(event.id, point_of(event), event.time_stamp) }
     }
-    on.pointermove={play.move(event.id, point_of(event), event.time_stamp)}
-    on.pointerup={play.release(event.id, event.time_stamp)}
-    on.pointercancel={play.cancel(event.id)}
+    on.pointermove={pointer.move(event.id, point_of(event), event.time_stamp)}
+    on.pointerup={pointer.release(event.id, event.time_stamp)}
+    on.pointercancel={pointer.cancel(event.id)}
   >
     <Scene world={play.world}/>
   </svg>
@@ -62,5 +63,5 @@ view Scene(world: World) {
     <Forecasts prospects={play.prospects} turbine={world.turbine} wyvern={world.wyvern}/>
     <FeetInFront figure={world.figure}/>
   }
-  if world.wyvern.is_asleep() and not play.has_grabbed { <Hints world={world}/> }
+  if world.wyvern.is_asleep() and not pointer.has_grabbed { <Hints world={world}/> }
 }
