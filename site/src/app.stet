@@ -1,9 +1,10 @@
 import widgets/shortcuts
 import widgets/toasts
 import widgets/tooltips
+import ./commands { keyed_commands, obey }
 import ./play
 import ./views/checklist { Checklist }
-import ./views/controls { Mischief, StartWatch, keyed_commands }
+import ./views/controls { Mischief, StartWatch }
 import ./views/dawn_card { DawnCard }
 import ./views/night_watch { Notices, Scoreboard }
 import ./views/readings { Readings }
@@ -14,9 +15,7 @@ view Page() {
   var listener = shortcuts.Listener()
 
   fn hear(key: KeyEvent) {
-    if not key.repeat and @listener.press(key, keyed_commands) is some(command) {
-      play.obey(command)
-    }
+    if not key.repeat and @listener.press(key, keyed_commands) is some(command) { obey(command) }
   }
 
   <main class="dark" on.keydown={hear(event)}>

@@ -1,4 +1,5 @@
-// The running world, and the controls that change it.
+// The game that's on the page, and the loop that runs it. The visitor reaches it through
+// pointer.stet, commands.stet and the wind's slider.
 import widgets/toasts
 import ./kept
 import ./refusals
@@ -8,11 +9,8 @@ import ./rules/game { Game, Move }
 import ./rules/sights { Sight }
 import ./rules/timeline { Timeline }
 import ./rules/watch { Score }
-import ./rules/wind { WindSpeed }
 
-// A hidden tab gets no frames, so a long gap between two counts as this many seconds.
-const longest_frame = 0.1
-const slow_motion_rate = 0.25
+// The game, and the three ways to change it other than by waiting.
 
 var timeline = Timeline(Game.free_play())
 pub live game = @timeline.now.game
@@ -20,6 +18,9 @@ pub live world = @game.world
 pub live history = @timeline.now.history
 pub live narrator = @timeline.now.narrator
 pub live can_go_back = @timeline.can_go_back()
+
+// These two are only there to make things start afresh, so all that matters is that they change. A
+// new game has a watch's aim announced again. Going back redraws the cottages and her forecasts.
 pub var game_number = 0
 pub var times_gone_back = 0
 
@@ -27,15 +28,47 @@ pub var times_gone_back = 0
 pub data Dawn { score: Score, is_new_best: Bool }
 pub var dawn: Dawn? = none
 
+// Returns false if the move is refused.
+pub fn attempt(move: Move) -> Bool {
+  answer = @timeline.attempt(move)
+  if answer == :short { refusals.show(:short_of_strength) }
+  answer == :allowed
+}
+
+pub fn go_back() {
+  pointer_position = @world.hand.position
+  if not @timeline.go_back() {
+    refusals.show(:no_going_back)
+    return
+  }
+
+  @times_gone_back += 1
+
+  // The pointer hasn't moved, and its cursor goes by what's under it now.
+  _ = attempt(:hover(pointer_position))
+}
+
+pub fn begin(take fresh: Game) {
+  @timeline = Timeline(fresh)
+  @game_number += 1
+  @dawn = none
+  refusals.clear()
+}
+
+// The frame loop.
+
+// A hidden tab gets no frames, so a long gap between two counts as this many seconds.
+const longest_frame = 0.1
+const slow_motion_rate = 0.25
+
 pub var is_paused = false
 pub var is_slow = false
-pub var shows_thoughts = false
-
-// Her forecasts, while they're shown. They change too fast to read if they follow every frame.
-pub var prospects = List<Prospect>()
 
 // Time that has passed on the screen, but is less than a whole step.
 var spare_seconds = 0.0
+
+pub fn set_paused(is_paused: Bool) { @is_paused = is_paused }
+pub fn toggle_slow_motion() { @is_slow = not @is_slow }
 
 task run {
   run while not @is_paused
@@ -73,6 +106,15 @@ fn look_for_dawn() {
   }
 }
 
+// Read her mind.
+
+pub var shows_thoughts = false
+
+// Her forecasts, while they're shown. They change too fast to read if they follow every frame.
+pub var prospects = List<Prospect>()
+
+pub fn toggle_thoughts() { @shows_thoughts = not @shows_thoughts }
+
 task read_her_mind {
   run while @shows_thoughts
   restart on @times_gone_back, @world.picked_from
@@ -81,75 +123,4 @@ task read_her_mind {
     @prospects = choice.prospects(@world.shown_outlook())
     await sleep(200ms)
   }
-}
-
-// Returns false if the move is refused.
-pub fn attempt(move: Move) -> Bool {
-  answer = @timeline.attempt(move)
-  if answer == :short { refusals.show(:short_of_strength) }
-  answer == :allowed
-}
-
-pub fn set_paused(is_paused: Bool) { @is_paused = is_paused }
-
-pub fn set_wind(setting: WindSpeed) { _ = attempt(:set_wind(setting)) }
-
-pub type Command =
-  | fling_back
-  | fling_forward
-  | gust
-  | tug
-  | thoughts
-  | pause
-  | slow_motion
-  | go_back
-  | start_over
-  | night_watch
-
-pub fn move_of(command: Command) -> Move? {
-  match command {
-    :fling_back => :fling(-1.0)
-    :fling_forward => :fling(1.0)
-    :gust => :gust
-    :tug => :tug
-    else => none
-  }
-}
-
-pub fn obey(command: Command) {
-  match command {
-    // These would seem to do nothing if the world stayed paused.
-    :fling_back | :fling_forward | :gust | :tug => {
-      if move_of(command) is some(move) and attempt(move) { @is_paused = false }
-    }
-    :thoughts => @shows_thoughts = not @shows_thoughts
-    :pause => @is_paused = not @is_paused
-    :slow_motion => @is_slow = not @is_slow
-    :go_back => go_back()
-    :start_over => begin(Game.free_play())
-    :night_watch => {
-      begin(Game.night_watch())
-      @is_paused = false
-    }
-  }
-}
-
-fn go_back() {
-  pointer_position = @world.hand.position
-  if not @timeline.go_back() {
-    refusals.show(:no_going_back)
-    return
-  }
-
-  @times_gone_back += 1
-
-  // The pointer hasn't moved, and its cursor goes by what's under it now.
-  _ = attempt(:hover(pointer_position))
-}
-
-fn begin(take fresh: Game) {
-  @timeline = Timeline(fresh)
-  @game_number += 1
-  @dawn = none
-  refusals.clear()
 }

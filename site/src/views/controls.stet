@@ -1,39 +1,10 @@
-// The panel's buttons, the wind's slider and the keys that go with them.
+// The panel's buttons and the wind's slider.
 import icons { Icon }
 import widgets/shortcuts
+import ../commands { Command, obey }
 import ../kept
-import ../play { Command }
+import ../play
 import ../rules/wind { WindSpeed }
-
-pub table label_of(command: Command) -> Str {
-  :fling_back    => "Fling back"
-  :fling_forward => "Fling forward"
-  :gust          => "Call a gust"
-  :tug           => "Tug her tail"
-  :thoughts      => "Read her mind"
-  :pause         => "Pause"
-  :slow_motion   => "Slow motion"
-  :go_back       => "Go back 5 seconds"
-  :start_over    => "Start over"
-  :night_watch   => "Night watch"
-}
-
-pub table key_of(command: Command) -> Str {
-  :fling_back    => "b"
-  :fling_forward => "f"
-  :gust          => "g"
-  :tug           => "t"
-  :thoughts      => "m"
-  :pause         => "p"
-  :slow_motion   => "s"
-  :go_back       => "r"
-  :start_over    => ""
-  :night_watch   => "n"
-}
-
-pub const keyed_commands: List<shortcuts.Command<Command>> = Command.all.map(
-  command => shortcuts.Command { id: command, label: label_of(command), keys: key_of(command) }
-)
 
 table wind_name(speed: WindSpeed) -> Str {
   0       => "Dead calm"
@@ -47,14 +18,14 @@ pub view StartWatch() {
   <section class="start-watch" aria-label="Keep the village lit until dawn">
     <button
       class="primary"
-      aria-label={label_of(:night_watch)}
-      aria-keyshortcuts={key_of(:night_watch)}
+      aria-label={Command.night_watch.label}
+      aria-keyshortcuts={Command.night_watch.key}
       data-tip="Keep the village lit until dawn"
-      on.click={play.obey(:night_watch)}
+      on.click={obey(:night_watch)}
     >
       <Icon name={icons.moon}/>
-      {label_of(:night_watch)}
-      <shortcuts.KeyCaps keys={key_of(:night_watch)}/>
+      {Command.night_watch.label}
+      <shortcuts.KeyCaps keys={Command.night_watch.key}/>
     </button>
     <span class="best-score">
       if kept.best.score is some(score) {
@@ -85,7 +56,7 @@ pub view Mischief() {
       max="24"
       value={@setting}
       disabled={play.game.watch is not none}
-      on.input={play.set_wind(value)}
+      on.input={_ = play.attempt(:set_wind(value))}
     />
     <div class="buttons">
       <Prod command={:fling_back}><Icon name={icons.rotate_ccw}/></Prod>
@@ -100,20 +71,20 @@ fn cost_id(command: Command) -> HtmlName { "cost-{command.name}" }
 
 // One that can't be paid for can still be pressed, so that it keeps the focus and says why not.
 view Prod(command: Command, children: view()) {
-  live move = if play.game.watch is none { none } else { play.move_of(command) }
+  live move = if play.game.watch is none { none } else { command.move }
   live cost = @move.map(move => play.game.cost(move))
   live is_short = @move is some(move) and play.game.answer(move) == :short
 
   <button
     class.unaffordable={@is_short}
     aria-describedby={@cost.map(_ => cost_id(command))}
-    aria-label={label_of(command)}
-    aria-keyshortcuts={key_of(command)}
-    on.click={play.obey(command)}
+    aria-label={command.label}
+    aria-keyshortcuts={command.key}
+    on.click={obey(command)}
   >
     children()
-    {label_of(command)}
-    <shortcuts.KeyCaps keys={key_of(command)}/>
+    {command.label}
+    <shortcuts.KeyCaps keys={command.key}/>
     if @cost is some(cost) {
       <span class="cost" id={cost_id(command)}>
         <Icon name={if @is_short { icons.zap_off } else { icons.zap }}/>

@@ -1,10 +1,10 @@
 // The card that ends a watch.
 import widgets/dialog
 import widgets/shortcuts
+import ../commands { keyed_commands, obey }
 import ../kept
 import ../play { Dawn }
 import ../rules/watch { rank }
-import ./controls { keyed_commands }
 
 pub view DawnCard(dawn: Dawn) {
   var listener = shortcuts.Listener()
@@ -12,7 +12,7 @@ pub view DawnCard(dawn: Dawn) {
   // The page doesn't hear the keys that are pressed in a dialog.
   fn hear(key: KeyEvent) {
     if not key.repeat and @listener.press(key, keyed_commands) == :night_watch {
-      play.obey(:night_watch)
+      obey(:night_watch)
     }
   }
 
@@ -20,7 +20,7 @@ pub view DawnCard(dawn: Dawn) {
     class="dawn"
     aria-labelledby="dawn-title"
     aria-describedby="dawn-result"
-    on.close={play.obey(:start_over)}
+    on.close={obey(:start_over)}
     on.keydown={hear(event)}
   >
     // No button has the focus at first, or one more press meant for a fling would dismiss the card.
@@ -37,10 +37,10 @@ pub view DawnCard(dawn: Dawn) {
       </p>
     </div>
     <div class="choices">
-      <button class="primary" aria-keyshortcuts="n" on.click={play.obey(:night_watch)}>
+      <button class="primary" aria-keyshortcuts="n" on.click={obey(:night_watch)}>
         "Another watch"
       </button>
-      <button on.click={play.obey(:start_over)}>"Free play"</button>
+      <button on.click={obey(:start_over)}>"Free play"</button>
     </div>
   </dialog.AlertDialog>
 }

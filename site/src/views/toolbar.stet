@@ -1,7 +1,7 @@
 // The five tools over the scene, which change how it's watched.
 import icons { Icon }
-import ../play { Command }
-import ./controls { key_of, label_of }
+import ../commands { Command, obey }
+import ../play
 
 pub view Toolbar() {
   <div class="toolbar" role="group" aria-label="Ways to watch">
@@ -19,16 +19,14 @@ pub view Toolbar() {
 view Tool(command: Command, is_on: Bool? = none, is_barred: Bool = false, children: view()) {
   <button
     class.go-back={command == :go_back}
-    aria-label={label_of(command)}
-    data-tip={label_of(command)}
-    data-tip-keys={
-      if key_of(command).is_empty() { none } else { some(key_of(command).upper_ascii()) }
-    }
+    aria-label={command.label}
+    data-tip={command.label}
+    data-tip-keys={if command.key.is_empty() { none } else { some(command.key.upper_ascii()) }}
     aria-pressed={is_on}
     aria-disabled={if is_barred { some(true) } else { none }}
-    on.click={play.obey(command)}
+    on.click={obey(command)}
   >
     children()
-    <span>{label_of(command)}</span>
+    <span>{command.label}</span>
   </button>
 }
