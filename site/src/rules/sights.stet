@@ -26,18 +26,43 @@ const shortest_gale_seconds = 2.0
 // A rotor that's faster than this, in radians a second, is running and not just creeping.
 const running_spin = 0.5
 
-// Watches the world, and remembers as much of the past as it takes to recognize a sight.
-pub type Spotter {
-  // How far the rotor has turned since she last took hold of it.
-  carried_angle: F64 = 0.0,
+// A run begins when the rotor passes `running_spin`, and lasts until it stops.
+type Run = idle | running | just_stopped
+
+fn Run.after(self, spin: F64) -> Run {
+  if spin > running_spin or (self == :running and spin > 0.0) { return :running }
+  if self == :running and spin <= 0.0 { :just_stopped } else { :idle }
+}
+
+// She stalls the rotor by braking it alone until its run ends, in a wind of 4 m/s or more.
+type Stall {
+  run: Run = :idle,
   // Whether the rotor was running when she came aboard, and no hand has helped her to slow it.
   is_braking_alone: Bool = false,
-  // Whether the rotor has run since it last stopped, and whether such a run ended in this step.
-  has_run: Bool = false,
-  has_just_stopped: Bool = false,
-  // Whether a hand has moved the rotor or her tail since the rotor was last still.
+}
+
+fn Stall.observe(edit self, world: World, is_hand_at_work: Bool) {
+  spin = world.turbine.rotor.spin
+  @run = @run.after(spin)
+  if is_hand_at_work {
+    @is_braking_alone = false
+  } else if not world.wyvern.feet.is_touching() {
+    @is_braking_alone = spin > running_spin
+  }
+}
+
+fn Stall.is_seen(self, world: World) -> Bool {
+  @is_braking_alone and @run == :just_stopped and world.wind.setting >= 4
+}
+
+// Watches the world. Four of the sights depend on the past, and each has one field here.
+pub type Spotter {
+  stall: Stall = Stall {},
+  // For a reversal: whether a hand has been at work since the rotor was last still.
   is_meddled_with: Bool = false,
-  // How long it has been blowing a gale.
+  // For a full circle: how far the rotor has turned since she last took hold of it.
+  carried_angle: F64 = 0.0,
+  // For a nap in a gale: how long it has been blowing one.
   gale_seconds: F64 = 0.0,
 }
 
@@ -45,25 +70,17 @@ pub fn Spotter.new() -> Spotter { Spotter {} }
 
 // This is called once after each of the world's steps.
 pub fn Spotter.observe(edit self, world: World) {
-  is_gale = world.wind.steady > F64(gale) - 0.1
-  @gale_seconds = if is_gale { @gale_seconds + step_seconds } else { 0.0 }
-
   spin = world.turbine.rotor.spin
-  @has_just_stopped = @has_run and spin <= 0.0
-  @has_run = spin > running_spin or (@has_run and spin > 0.0)
-  if world.wyvern.feet.is_touching() {
-    @carried_angle += spin * step_seconds
-  } else {
-    @carried_angle = 0.0
-    @is_braking_alone = spin > running_spin
-  }
+  is_hand_at_work =
+    world.hand.push(world.turbine).torque != 0.0 or world.surroundings().tail_pull is not none
+  is_still = spin.abs() < 0.05
+  is_aboard = world.wyvern.feet.is_touching()
+  is_gale = world.wind.steady > F64(gale) - 0.1
 
-  if world.hand.push(world.turbine).torque != 0.0 or world.surroundings().tail_pull is not none {
-    @is_meddled_with = true
-    @is_braking_alone = false
-  } else if spin.abs() < 0.05 {
-    @is_meddled_with = false
-  }
+  @stall.observe(world, is_hand_at_work)
+  @is_meddled_with = is_hand_at_work or (@is_meddled_with and not is_still)
+  @carried_angle = if is_aboard { @carried_angle + spin * step_seconds } else { 0.0 }
+  @gale_seconds = if is_gale { @gale_seconds + step_seconds } else { 0.0 }
 }
 
 pub fn Spotter.sees(self, sight: Sight, world: World) -> Bool {
@@ -71,7 +88,7 @@ pub fn Spotter.sees(self, sight: Sight, world: World) -> Bool {
   rotor = world.turbine.rotor
   match sight {
     :shaken_loose => wyvern.activity == :falling(:torn_off)
-    :stalled => @is_braking_alone and @has_just_stopped and world.wind.setting >= 4
+    :stalled => @stall.is_seen(world)
     :reversed => not @is_meddled_with and rotor.spin < -0.3
     :dangling => wyvern.activity is :hanging(_)
     :tower_bent => sway(world.turbine) >= 2.5
