@@ -1,7 +1,8 @@
 // How the hand has been going round the hub, which decides whether a blade that it lets go is
 // flung. Times are seconds since it took hold, by the visitor's clock.
 
-// A flick covers at least this many radians one way, within the last this many seconds.
+// A flick covers at least this many radians one way, which is 5.7°, within the last this many
+// seconds. That has to stay within the quarter of a second that `was_going` promises.
 const flick_angle = 0.1
 const flick_seconds = 0.2
 
@@ -36,6 +37,8 @@ pub fn Stroke.extend(edit self, angle: F64, seconds: F64) {
 }
 
 // Whether the hand moved in the quarter of a second before `seconds`, and last went `spin`'s way.
+// The quarter is what the visitor is promised: a hand that's been still for that long flings
+// nothing. The fifth in `flick_seconds` is our own choice within that, and can be tuned.
 pub spec fn Stroke.was_going(self, spin: F64, seconds: F64) -> Bool {
   @sweeps.last() is some(last)
     and seconds - last.ended < 0.25

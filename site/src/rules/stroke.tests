@@ -5,13 +5,13 @@ fn flick_of(moves: [(F64, Int)], let_go_at: Int) -> F64? {
   stroke.flick_at(F64(let_go_at) / 1000.0).map(spin => spin.to_degrees().round())
 }
 
-test "a flick is as fast as its last 6°, whatever came before" {
+test "a flick is as fast as its last 5.7°, whatever came before" {
   expect flick_of([(4.0, 20), (4.0, 40)], 40) == 200.0
   expect flick_of([(1.0, 900), (1.0, 1000), (4.0, 1020), (4.0, 1040)], 1050) == 200.0
   expect flick_of([(40.0, 20), (-3.0, 50), (-3.0, 80)], 80) == -100.0
 }
 
-test "under 6° is no flick, even as the end of a long sweep the other way" {
+test "under 5.7° is no flick, even as the end of a long sweep the other way" {
   expect flick_of([], 0) is none
   expect flick_of([(5.0, 10)], 10) is none
   expect flick_of([(40.0, 20), (-1.0, 30)], 30) is none
