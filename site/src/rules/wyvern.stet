@@ -75,6 +75,16 @@ pub spec fn Wyvern.will_think_in_time(self) -> Bool {
       or (0.0 <= @seconds and @seconds + 1.5 * @until_next_thought <= 3.9))
 }
 
+// The same in the middle of a step, when the wait may have just run out.
+spec fn Wyvern.is_thought_on_time(self) -> Bool {
+  opaque
+  @until_next_thought <= steadying_seconds
+    and (@activity is not :hanging(_)
+      or (0.0 <= @seconds
+        and -0.1 <= @until_next_thought
+        and @seconds + 1.5 * @until_next_thought <= 3.9))
+}
+
 // She rests on both feet, hangs by one, strides on the two ends of her stride, and otherwise grips
 // nothing.
 pub spec fn Wyvern.are_feet_in_place(self) -> Bool {
@@ -206,26 +216,31 @@ pub fn Wyvern.advance(edit self, around: Surroundings, seconds: F64) {
   claim if was_in_time { @will_think_in_time() }
   claim if was_in_time and @activity is :hanging(_) { 0.0 <= @seconds <= 3.9 }
 
-  @seconds += seconds
-  @until_next_thought -= seconds
-  prove if was_in_time and @activity is :hanging(_) { @seconds + 1.5 * @until_next_thought <= 3.9 }
-  if @activity is :resting(_) and @is_clinging() { @until_next_thought = steadying_seconds }
+  @keep_time(seconds)
   @doze(around, seconds)
-  @begin(@next_activity(around))
-
-  // If it's time to think again, the hang is still young enough for one more wait.
-  prove if was_in_time and @activity is :hanging(_) {
-    0.0 <= @seconds
-      and @seconds + 1.5 * @until_next_thought <= 3.9
-      and (@until_next_thought > 0.0 or @seconds < 3.5)
-  }
-
-  if @until_next_thought <= 0.0 { @until_next_thought = thinking_seconds }
-
-  // Nothing from here on touches either clock in a hang.
-  prove if was_in_time { @will_think_in_time() }
+  @think(around)
   @relax_into_pose(seconds)
   @move(around, seconds)
+}
+
+// While she rests and clings on, her next thought is put off.
+fn Wyvern.keep_time(edit self, seconds: F64) {
+  claim if 0.001 <= seconds <= 0.1 and (old self).will_think_in_time() { @is_thought_on_time() }
+
+  @seconds += seconds
+  @until_next_thought -= seconds
+  if @activity is :resting(_) and @is_clinging() { @until_next_thought = steadying_seconds }
+}
+
+fn Wyvern.think(edit self, around: Surroundings) {
+  // If a hang goes on after a thought, it's still young enough for one more wait.
+  claim if (old self).is_thought_on_time()
+      and not (old @activity is :hanging(_) and (old self).is_asleep()) {
+    @will_think_in_time()
+  }
+
+  @begin(@next_activity(around))
+  if @until_next_thought <= 0.0 { @until_next_thought = thinking_seconds }
 }
 
 fn Wyvern.begin(edit self, activity: Activity) {
@@ -236,6 +251,9 @@ fn Wyvern.begin(edit self, activity: Activity) {
 }
 
 fn Wyvern.doze(edit self, around: Surroundings, seconds: F64) {
+  claim if (old self).is_thought_on_time() { @is_thought_on_time() }
+  claim if @is_asleep() { @activity is :resting(_) }
+
   is_comfortable = @activity is :resting(perch)
     and is_level(around.turbine.rotor, perch)
     and around.tail_pull is none
