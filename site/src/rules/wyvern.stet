@@ -9,6 +9,7 @@ import ./turbine { Turbine }
 import ./vector { Vector, heading, mix, xy }
 import ./wind { Wind }
 import ./wings
+import ./wyvern_claims as claims
 
 // How far her middle is from her feet, in meters, before her legs give.
 const standing_leg_length = 1.9
@@ -115,104 +116,39 @@ pub fn Wyvern.outlook(self, around: Surroundings) -> Outlook {
   }
 }
 
+// The claims are numbered as README.md's rules are, and wyvern_claims.stet spells them out.
 pub fn Wyvern.advance(edit self, around: Surroundings, seconds: F64) {
-  // She has a foot on the turbine just when she's resting, clambering or hanging.
-  claim @feet.is_touching() == (@activity.base() is not none)
+  // 1. Her feet.
   claim @are_feet_in_place()
 
-  // She only ever leaves it when she's torn off, or gives up after hanging for 3.5 seconds.
-  claim if old @activity.base() is not none and not @feet.is_touching() {
-    @activity == :falling(:torn_off)
-      or (@activity == :falling(:gave_up)
-        and old @activity is :hanging(_)
-        and not (old @seconds + seconds < 3.5))
-  }
+  // 2. Her grip. `move` claims what it takes to tear her off.
+  claim claims.leaves_only_when_she_must(old self, self, seconds)
 
-  // While she's on the turbine, nothing else holds her up. She's moved by her weight, the wind, her
-  // tail, and the opposite of the force that her feet put on it.
-  claim if @feet.is_touching() {
-    air = xy(around.wind.speed(), 0.0) - old @body.velocity
-    natural = xy(0.0, 400.0 * 9.8) + wings.drag(air, @wing_openness)
-    no_thrust = Vector {}
-    pull = around.tail_pull else Vector {}
-    identical(@body, (old @body).pushed(natural + no_thrust - @feet.force + pull, seconds))
-  }
+  // 3. Her pick.
+  claim claims.sets_out_for_her_pick(old self, self, around)
+  claim claims.strides_toward_it(old self, self)
+  claim claims.strides_on_time(old self, self, seconds)
+  claim claims.begins_no_stride_while_clinging(old self, self)
+  claim claims.lands_on_no_other_perch(old self, self)
 
-  // Every stride and every landing that she begins is toward the perch that `pick` chose.
-  claim if @activity != old @activity and @activity.goal() is some(goal) {
-    choice.pick((old self).outlook(around))?.perch == goal
-  }
+  // 4. Her weight.
+  claim claims.touches_it_just_when_perched(self)
+  claim claims.is_borne_by_her_feet(old self, self, around, seconds)
 
-  // A stride starts from where she is and brings her nearer, and she only comes down on the perch
-  // that she was landing on.
-  claim if @activity != old @activity and @activity is :clambering(stride) {
-    old @activity.base() is some(here) and stride.leads_on_from(here)
-  }
+  // 5. The 13 m/s.
+  claim claims.catches_nothing_too_fast(old self, self, around)
+  claim claims.lands_or_misses(old self, self, around, seconds)
 
-  claim if old @activity.base() is none and @activity.base() is some(perch) {
-    old @activity == :landing(perch) and @activity == :resting(perch)
-  }
+  // 6. Her held tail.
+  spec is_tail_held = around.tail_pull is not none
+  claim if is_tail_held { claims.sets_out_for_nothing(old self, self, seconds) }
+  claim if is_tail_held { claims.stays_in_the_air(old self, self) }
+  claim if is_tail_held { claims.stops_where_her_stride_ends(old self, self) }
+  claim if is_tail_held { claims.stays_at_rest(old self, self) }
 
-  // She begins no stride while she's clinging on.
-  claim if (old self).is_clinging() and @activity != old @activity {
-    @activity is not :clambering(_)
-  }
-
-  // Unless she's torn off, a stride lasts its full time and no longer.
-  claim if old @activity is :clambering(stride)
-      and stride.from != stride.to
-      and @feet.is_touching() {
-    (@activity != old @activity) == (old @seconds + seconds >= stride_seconds)
-  }
-
-  // From the air, no foot takes hold of a perch that the rotor is carrying faster than 13 m/s.
-  claim if old @activity.base() is none {
-    every load in @feet.loads() {
-      around.turbine.rotor.spin.abs() * load.perch.radius() <= 13.0
-    }
-  }
-
-  // While someone has her tail, she makes for no perch except by the stride that she was already
-  // in, and if she's in the air she stays there.
-  claim if around.tail_pull is not none and @activity.goal() is not none {
-    @activity is :clambering(_)
-      and @activity == old @activity
-      and identical(@seconds, old @seconds + seconds)
-  }
-
-  claim if around.tail_pull is not none and old @activity.base() is none { not @feet.is_touching() }
-
-  // If her tail is held when a stride ends, she waits there.
-  claim if around.tail_pull is not none and old @activity is :clambering(stride) {
-    @activity == old @activity
-      or @activity == :resting(stride.to)
-      or @activity == :falling(:torn_off)
-  }
-
-  claim if around.tail_pull is not none and old @activity is :resting(_) {
-    @activity == old @activity or @activity == :falling(:torn_off)
-  }
-
-  // With it free, a landing ends in a miss if her perch is too fast, and otherwise in a catch if
-  // she's within 2.8 meters.
-  claim if around.tail_pull is none and old @activity is :landing(perch) {
-    if not (old @seconds + seconds >= 2.0) {
-      @activity == :landing(perch)
-    } else if not (around.turbine.rotor.spin.abs() * perch.radius() <= 13.0) {
-      @activity == :missed
-    } else if (old @body).position.distance_to(around.turbine.position_of(perch)) <= 2.8 {
-      @activity == :resting(perch) or @activity == :falling(:torn_off)
-    } else {
-      @activity == :circling
-    }
-  }
-
-  // Her clock runs for the whole of a hang, and nothing puts off the thought that ends it.
-  claim if old @activity is :hanging(_) and @activity is :hanging(_) {
-    identical(@seconds, old @seconds + seconds)
-  }
-
+  // 7. Her hang. Nothing puts off the thought that ends it.
   spec was_in_time = 0.001 <= seconds <= 0.1 and (old self).will_think_in_time()
+  claim claims.counts_the_whole_hang(old self, self, seconds)
   claim if was_in_time { @will_think_in_time() }
   claim if was_in_time and @activity is :hanging(_) { 0.0 <= @seconds <= 3.9 }
 
