@@ -172,7 +172,7 @@ fn Wyvern.think(edit self, around: Surroundings) {
   // If a hang goes on after a thought, it's still young enough for one more wait.
   claim if (old self).is_thought_on_time()
       and not (old @activity is :hanging(_) and (old self).is_asleep()) {
-    @will_think_in_time()
+    @will_think_in_time() and (@activity is not :hanging(_) or @seconds <= 3.9)
   }
 
   @begin(@next_activity(around))
